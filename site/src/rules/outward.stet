@@ -1,0 +1,94 @@
+// A boat on its way out from Phnom Penh, leaving a ring at every stroke.
+import ./river { Current }
+import ./units { meter, recovery, top_speed }
+
+// The boats start clear of the finish line, so that even the first ring comes before it.
+pub const mooring = 2 * meter
+
+// A stroke has its full power if it comes at least this many ticks after the one before.
+pub const full_swing = 45
+
+// A stroke carries the boat for this many ticks, and then the water begins to slow it.
+pub const glide = 80
+
+// Two gaps between strokes are even if they differ by no more than this many ticks.
+pub const leeway = 5
+
+const ragged_speed = 84
+const weakest_speed = 75
+const drag = 2
+
+pub const least_spacing = weakest_speed * recovery
+
+pub spec fn are_spaced(rings: [Int]) -> Bool {
+  every i in 0..rings.size {
+    rings[i] >= mooring and (i == 0 or rings[i] - rings[i - 1] >= least_spacing)
+  }
+}
+
+// What came of pressing the key. A clash is the only one that isn't a stroke.
+pub type Stroke = even | ragged | rushed | late | clash
+
+pub type Outward {
+  pub readonly position: Int = mooring,
+  pub readonly speed: Int = 0,
+  // Where the rings lie, in the order in which they were made.
+  pub readonly rings: List<Int> = [],
+  pub readonly last_press: Stroke? = none,
+  pub readonly since_press: Int = recovery,
+  pub readonly since_stroke: Int = recovery,
+  // The ticks between the last two strokes, which the next gap has to repeat to be even.
+  pub readonly beat: Int? = none,
+}
+  claim @position >= mooring and 0 <= @speed <= top_speed
+  claim are_spaced(@rings)
+  claim 0 <= @since_press <= @since_stroke
+  // A stroke carries the boat clear of its ring before the paddles are ready for another.
+  claim if @since_stroke < recovery { @speed >= weakest_speed }
+  claim if @rings.last() is some(ring) {
+    @position - ring >= weakest_speed * min(@since_stroke, recovery)
+  }
+
+pub fn Outward.new() -> Outward { Outward {} }
+
+pub fn Outward.press(edit self) {
+  spec is_ready = old @since_press >= recovery
+  claim @rings == if is_ready { old @rings + [@position] } else { old @rings }
+  claim @position == old @position
+
+  if @since_press < recovery {
+    @last_press = :clash
+    @since_press = 0
+    return
+  }
+
+  gap: Int? = if @rings.is_empty() { none } else { @since_stroke }
+  (stroke, speed) = judge(gap, @beat)
+  @rings.push(@position)
+  @last_press = stroke
+  @speed = speed
+  @beat = gap
+  @since_press = 0
+  @since_stroke = 0
+}
+
+// Names a stroke and gives the boat's speed after it. The first stroke has no gap before it, and
+// the second has no beat to keep.
+fn judge(gap: Int?, beat: Int?) -> (Stroke, Int) {
+  ticks = gap else return (:even, top_speed)
+  wobble = ((ticks - (beat else ticks)).abs() - leeway).clamp(0, top_speed - ragged_speed)
+  haste = 2 * max(full_swing - ticks, 0)
+  speed = max(top_speed - wobble - haste, weakest_speed)
+  if haste > wobble { return (:rushed, speed) }
+  if wobble > 0 { return (:ragged, speed) }
+  (if ticks > glide { :late } else { :even }, speed)
+}
+
+pub fn Outward.tick(edit self, current: Current) {
+  claim @rings == old @rings
+
+  if @since_stroke >= glide { @speed = max(@speed - drag, 0) }
+  @position += max(@speed, current)
+  @since_press += 1
+  @since_stroke += 1
+}
