@@ -14,6 +14,9 @@ pub const glide = 80
 // Two gaps between strokes are even if they differ by no more than this many ticks.
 pub const leeway = 5
 
+// How far a boat runs on, with its paddles up, behind the title card.
+pub const run_on_distance = 10 * meter
+
 const ragged_speed = 84
 const weakest_speed = 75
 const drag = 2
@@ -91,4 +94,12 @@ pub fn Outward.tick(edit self, current: Current) {
   @position += max(@speed, current)
   @since_press += 1
   @since_stroke += 1
+}
+
+// This leaves open water between the boat and its last ring, even one that was made at the very
+// moment of the turn, so that whoever inherits the ring can see it coming.
+pub fn Outward.run_on(edit self) {
+  claim @rings == old @rings and @position == old @position + run_on_distance
+
+  @position += run_on_distance
 }

@@ -1,0 +1,90 @@
+// A boat on its way home, over the rings that its rival left.
+import ./outward { Outward, are_spaced }
+import ./units { recovery, ring_radius, top_speed }
+
+// A strike within this distance of a ring's center is clean.
+pub const heart_radius = 450
+
+const pickup = 2
+
+// What came of a press, or of a ring that went by without one. Each holds the boat to a speed for
+// some ticks, or until the next.
+pub table Strike | speed: Int | ticks: Int {
+  clean          | top_speed  | 0
+  early          | 80         | 25
+  late           | 80         | 25
+  missed         | 45         | 150
+  splash         | 30         | 100
+}
+
+pub type Homeward {
+  // The rival's rings, in the order in which they were made.
+  pub readonly rings: List<Int>,
+  // What became of each ring so far, beginning with the last that was made.
+  pub readonly marks: List<Strike> = [],
+  pub readonly position: Int,
+  pub readonly speed: Int = top_speed,
+  pub readonly last_strike: Strike? = none,
+  pub readonly since_strike: Int = 0,
+  pub readonly since_press: Int = recovery,
+  pub readonly splashes: Int = 0,
+}
+  claim are_spaced(@rings) and @marks.size <= @rings.size
+  // However badly it's rowed, a boat keeps moving, so every race comes to an end.
+  claim Strike.splash.speed <= @speed <= top_speed
+
+pub fn Homeward.inherit(rival: Outward) -> Homeward {
+  claim result.position == rival.position and result.rings == rival.rings
+
+  Homeward { rings: rival.rings, position: rival.position }
+}
+
+// The only ring that can be struck is the latest of those that are left.
+pub fn Homeward.next_ring(self) -> Int? { @rings[..@rings.size - @marks.size].last() }
+
+// What became of the ring with this index, if the boat has dealt with it.
+pub fn Homeward.mark_of(self, ring: Size) -> Strike? { @marks.get(@rings.size - 1 - ring) }
+
+pub fn Homeward.is_home(self) -> Bool { @position <= 0 }
+
+// After a splash the paddles are tangled, and pressing again only tangles them afresh.
+pub fn Homeward.is_tangled(self) -> Bool { @last_strike == :splash and @since_strike < recovery }
+
+pub fn Homeward.press(edit self) {
+  spec is_on_ring = old (@next_ring() is some(ring) and (@position - ring).abs() <= ring_radius)
+  claim (@marks.size > old @marks.size) == (is_on_ring and not old @is_tangled())
+  claim @rings == old @rings and @position == old @position
+
+  strike = @judge()
+  if strike == :splash { @splashes += 1 } else { @marks.push(strike) }
+  @since_press = 0
+  @feel(strike)
+}
+
+fn Homeward.judge(self) -> Strike {
+  ring = @next_ring() else return :splash
+  short_by = @position - ring
+  if @is_tangled() or short_by.abs() > ring_radius { return :splash }
+  if short_by > heart_radius { :early } else if short_by < -heart_radius { :late } else { :clean }
+}
+
+fn Homeward.feel(edit self, strike: Strike) {
+  @last_strike = strike
+  @since_strike = 0
+  @speed = strike.speed
+}
+
+pub fn Homeward.tick(edit self) {
+  claim @rings == old @rings and @position < old @position
+
+  @position -= @speed
+  @since_press += 1
+  @since_strike += 1
+  if @since_strike >= (@last_strike?.ticks else 0) { @speed = min(@speed + pickup, top_speed) }
+  if @next_ring() is some(ring) and @position < ring - ring_radius {
+    @marks.push(:missed)
+
+    // A miss mustn't come as a relief to a crew that's floundering after a splash.
+    if @speed >= Strike.missed.speed { @feel(:missed) }
+  }
+}

@@ -1,0 +1,84 @@
+// What's true of a whole trip home, whatever rhythm the rival left. As in outward_promises.stet,
+// these functions are here to be proved.
+import ./homeward { Homeward, heart_radius }
+import ./outward { Outward, run_on_distance }
+import ./units { recovery, top_speed }
+
+// How far short of a ring a crew means to strike, or past it if that's negative. This allows
+// about 40 ms of error either way.
+pub type Aim = Int where top_speed - heart_radius <= it <= heart_radius
+
+// The fewest ticks that matching a rhythm ever needs between two presses.
+const quickest_press = 13
+
+// A crew that presses as it reaches each ring, with any such error at each, strikes every ring
+// cleanly and comes home at top speed. This returns the boat, and how many ticks it took.
+pub fn any_rhythm_can_be_matched(take rival: Outward, aims: [Aim]) -> (Homeward, Int) {
+  require aims.size == rival.rings.size
+  claim terminates
+  claim result.0.is_home() and result.0.splashes == 0
+  claim result.0.marks.size == aims.size and every mark in result.0.marks { mark == :clean }
+  claim top_speed * (result.1 - 1) < old rival.position + run_on_distance
+
+  rival.run_on()
+  var boat = Homeward.inherit(rival), ticks = 0
+  while not boat.is_home() {
+    invariant boat.rings == rival.rings and boat.splashes == 0 and not boat.is_tangled()
+    invariant boat.speed == top_speed and boat.position == rival.position - top_speed * ticks
+    invariant boat.position > -top_speed
+    invariant every mark in boat.marks { mark == :clean }
+    invariant if boat.next_ring() is some(ring) {
+      boat.position - ring >= -heart_radius
+        and (boat.since_press >= quickest_press
+          or boat.position - ring + top_speed * boat.since_press
+            >= heart_radius + top_speed * quickest_press)
+    }
+
+    decreases boat.position + top_speed
+
+    if boat.next_ring() is some(ring) and boat.position - ring <= aims[boat.marks.size] {
+      press_humanly(edit boat)
+    }
+
+    boat.tick()
+    ticks += 1
+  }
+
+  (boat, ticks)
+}
+
+fn press_humanly(edit boat: Homeward) {
+  proved require boat.since_press >= quickest_press
+
+  boat.press()
+}
+
+// A crew that hammers all the way never strikes a ring, and makes under a third of top speed.
+pub fn hammering_crawls_home(take rival: Outward, gaps: [Size]) -> Homeward {
+  require every gap in gaps { gap < recovery }
+  claim every mark in result.marks { mark == :missed }
+  claim 3 * (old rival.position + run_on_distance - result.position) <= top_speed * gaps.sum()
+
+  rival.run_on()
+  var boat = Homeward.inherit(rival)
+  boat.press()
+  for at, gap in gaps {
+    invariant is_floundering(boat) and boat.since_strike == 0
+    invariant 3 * (rival.position - boat.position) <= top_speed * gaps[..at].sum()
+
+    for ticks in 0..gap {
+      invariant is_floundering(boat) and boat.since_strike == ticks
+      invariant 3 * (rival.position - boat.position) <= top_speed * (gaps[..at].sum() + ticks)
+
+      boat.tick()
+    }
+
+    boat.press()
+  }
+
+  boat
+}
+
+spec fn is_floundering(boat: Homeward) -> Bool {
+  boat.is_tangled() and 3 * boat.speed <= top_speed and every mark in boat.marks { mark == :missed }
+}
