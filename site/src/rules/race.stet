@@ -1,0 +1,117 @@
+// One race, from the first countdown to the finish line.
+import ./crew { Both, Crew }
+import ./homeward { Homeward }
+import ./outward { Outward }
+import ./river { Reel, River }
+import ./units { second }
+
+pub const countdown = 3 * second
+
+// The title card is followed by a glimpse of the boats where they stopped, and then by the splice.
+const card_length = 2 * second
+const glimpse_length = second
+
+// The scenes of the film, in order.
+pub type Scene = ready | outward | title_card | glimpse | traded | homeward | finished
+
+pub type Outcome = won(Crew) | dead_heat
+
+pub type Race {
+  pub readonly river: River,
+  pub readonly now: Int = -countdown,
+  pub readonly out: Both<Outward>,
+  // This is none until the splice.
+  pub readonly home: Both<Homeward>? = none,
+}
+  // Each crew comes home over exactly the rings that its rival made.
+  claim if @home is some(home) {
+    home.naga.rings == @out.hamsa.rings and home.hamsa.rings == @out.naga.rings
+  }
+  claim (@home is not none) == (@now >= @river.turns_at + card_length + glimpse_length)
+
+pub fn Race.new(reel: Reel) -> Race {
+  Race { river: River(reel), out: Both { naga: Outward(), hamsa: Outward() } }
+}
+
+pub fn Race.splices_at(self) -> Int { @river.turns_at + card_length + glimpse_length }
+
+pub fn Race.heads_home_at(self) -> Int { @splices_at() + countdown }
+
+pub fn Race.scene(self) -> Scene {
+  claim (result == :outward) == (0 <= @now < @river.turns_at)
+  claim (result == :title_card) == (0 <= @now - @river.turns_at < card_length)
+
+  if @now < 0 { return :ready }
+  if @now < @river.turns_at { return :outward }
+  if @now < @river.turns_at + card_length { return :title_card }
+  if @now < @splices_at() { return :glimpse }
+  if @now < @heads_home_at() { return :traded }
+  if @outcome() is none { :homeward } else { :finished }
+}
+
+// If both boats cross the line in the same tick, the one that's farther over it wins.
+pub fn Race.outcome(self) -> Outcome? {
+  claim if result is some(:won(crew)) {
+    @position(crew) <= 0 and @position(crew) < @position(crew.rival())
+  }
+
+  home = try @home
+  if not home.naga.is_home() and not home.hamsa.is_home() { return none }
+  if home.naga.position == home.hamsa.position { return :dead_heat }
+  :won(if home.naga.position < home.hamsa.position { :naga } else { :hamsa })
+}
+
+pub fn Race.position(self, crew: Crew) -> Int {
+  if @home is some(home) { home.of(crew).position } else { @out.of(crew).position }
+}
+
+pub fn Race.crew_in(self, lane: Crew) -> Crew {
+  if @home is none { lane } else { lane.rival() }
+}
+
+// A key does nothing unless the boats are racing.
+pub fn Race.press(edit self, crew: Crew) {
+  claim if old @scene() != :outward { @out == old @out }
+  claim if old @scene() != :homeward { @home == old @home }
+  claim @out.of(crew.rival()) == old @out.of(crew.rival())
+
+  match @scene() {
+    :outward => @out.of(crew).press()
+    :homeward => if edit @home is some(home) { home.of(crew).press() }
+    else => return
+  }
+}
+
+pub fn Race.tick(edit self) {
+  // Neither the current nor the splice ever moves a ring.
+  claim every crew: Crew { @out.of(crew).rings == (old @out).of(crew).rings }
+
+  // At the splice, each boat takes the other's place.
+  claim if old @home is none and @home is not none {
+    every crew: Crew { @position(crew) == (old self).position(crew.rival()) }
+  }
+
+  match @scene() {
+    :outward => {
+      current = @river.current(@now)
+      @out.naga.tick(current)
+      @out.hamsa.tick(current)
+    }
+    :homeward => if edit @home is some(home) {
+      home.naga.tick()
+      home.hamsa.tick()
+    }
+    :finished => return
+    else => {}
+  }
+
+  @now += 1
+  if @now == @river.turns_at {
+    @out.naga.run_on()
+    @out.hamsa.run_on()
+  }
+
+  if @now == @river.turns_at + card_length + glimpse_length {
+    @home = Both { naga: Homeward.inherit(@out.hamsa), hamsa: Homeward.inherit(@out.naga) }
+  }
+}
