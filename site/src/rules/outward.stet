@@ -17,7 +17,7 @@ pub const leeway = 5
 // How far a boat runs on, with its paddles up, behind the title card.
 pub const run_on_distance = 10 * meter
 
-const ragged_speed = 84
+const ragged_speed = 88
 const weakest_speed = 75
 const drag = 2
 

@@ -20,7 +20,7 @@ test "a stroke is judged by its gap and by the gap before" {
   expect judge(65, 60) == (:even, 100)
   expect judge(66, 60) == (:ragged, 99)
   expect judge(50, 60) == (:ragged, 95)
-  expect judge(80, 45) == (:ragged, 84)
+  expect judge(80, 45) == (:ragged, 88)
   expect judge(45, 45) == (:even, 100)
   expect judge(40, 40) == (:rushed, 90)
   expect judge(30, 80) == (:rushed, 75)
@@ -28,8 +28,8 @@ test "a stroke is judged by its gap and by the gap before" {
 }
 
 test "a stutter leaves its rhythm on the water, and covers less of it" {
-  // The speeds after the strokes are 100, 100, 75 and 84.
-  expect row([80, 40, 80, 40]).rings == [2000, 10_000, 14_000, 20_000, 23_360]
+  // The speeds after the strokes are 100, 100, 78 and 88.
+  expect row([80, 40, 80, 40]).rings == [2000, 10_000, 14_000, 20_240, 23_760]
 }
 
 test "a boat that isn't rowed slows to the speed of the current" {

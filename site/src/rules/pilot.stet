@@ -1,0 +1,72 @@
+// Crews that the computer rows. They have one key, like anyone else, and a person's failings.
+import random { Rng }
+import ./crew { Crew }
+import ./homeward { Homeward }
+import ./outward { Outward }
+import ./race { Race }
+import ./river { Reel }
+import ./units { recovery, top_speed }
+
+// A skipper aims for gaps between the shortest and the longest, and is typically off by `error`.
+// All three are in ticks.
+pub table Skipper | shortest: Int | longest: Int | error: F64 {
+  ferryman        | 66            | 66           | 6.5
+  trickster       | 44            | 80           | 4.0
+  champion        | 52            | 52           | 2.5
+}
+
+// Nobody's finger is quicker than this many ticks.
+const quickest_press = 14
+
+pub type Pilot {
+  pub readonly crew: Crew,
+  skipper: Skipper,
+  rng: Rng,
+  next_gap: Int = recovery,
+  // The ring that the pilot is watching, and how many ticks early it will press for it.
+  aim: (Int, Int)? = none,
+}
+
+pub fn Pilot.new(crew: Crew, skipper: Skipper, reel: Reel) -> Pilot {
+  Pilot { crew, skipper, rng: random.stream(reel, Int(crew)) }
+}
+
+// Whether the pilot presses its key in this tick.
+pub fn Pilot.presses(edit self, race: Race) -> Bool {
+  match race.scene() {
+    :outward => @strokes(race.out.of(@crew))
+    :homeward => race.home is some(home) and @strikes(home.of(@crew))
+    else => false
+  }
+}
+
+fn Pilot.strokes(edit self, boat: Outward) -> Bool {
+  if boat.since_stroke < @next_gap { return false }
+  intended = @rng.between(@skipper.shortest, @skipper.longest)
+  @next_gap = max(intended + @slip(0.6), recovery)
+  true
+}
+
+fn Pilot.strikes(edit self, boat: Homeward) -> Bool {
+  ring = boat.next_ring() else return false
+  early_by = if @aim is some((watched, ticks)) and watched == ring {
+    ticks
+  } else {
+    @slip(surprise(boat))
+  }
+
+  @aim = (ring, early_by)
+  if boat.is_tangled() or boat.since_press < quickest_press { return false }
+  boat.position - ring <= early_by * boat.speed
+}
+
+fn Pilot.slip(edit self, scale: F64) -> Int {
+  (@rng.normal() * @skipper.error * scale).round().to_int_clamped(-100, 100)
+}
+
+// How many times worse a pilot's timing is for the next ring than for one that keeps the beat.
+fn surprise(boat: Homeward) -> F64 {
+  [next, last, before, ..] = boat.rings[boat.rings.size - boat.marks.size - 1..] else return 1.0
+  change_in_ticks = ((before - last) - (last - next)).abs() / top_speed
+  1.0 + F64(min(change_in_ticks, 20)) / 20.0
+}

@@ -1,0 +1,68 @@
+// These play whole races, to check that the game rewards what it should.
+
+// How a crew rows one leg: as a skipper would, or by pressing blindly at a fixed gap.
+type Manner = like(Skipper) | blindly(gap: Int)
+
+data Player { out: Manner, home: Manner, pilot: Pilot }
+
+fn player(crew: Crew, reel: Reel, out: Manner, home: Manner) -> Player {
+  Player { out, home, pilot: Pilot(crew, :champion, reel) }
+}
+
+fn Player.take_turn(edit self, edit race: Race) {
+  manner = if race.home is none { @out } else { @home }
+  presses = match manner {
+    :like(skipper) => {
+      @pilot.skipper = skipper
+      @pilot.presses(race)
+    }
+    :blindly(gap) => race.now % gap == 0
+  }
+
+  if presses { race.press(@pilot.crew) }
+}
+
+// How far the Naga finishes ahead of the Hamsa, given how each rows out and home.
+fn lead(reel: Reel, naga: (Manner, Manner), hamsa: (Manner, Manner)) -> Int {
+  var race = Race(reel)
+  var players = [player(:naga, reel, naga.0, naga.1), player(:hamsa, reel, hamsa.0, hamsa.1)]
+  while race.scene() != :finished {
+    for edit one in players { one.take_turn(edit race) }
+    race.tick()
+  }
+
+  race.position(:hamsa) - race.position(:naga)
+}
+
+const ferryman = Manner.like(:ferryman)
+const trickster = Manner.like(:trickster)
+const champion = Manner.like(:champion)
+
+type HammeringGap = Int where 1 <= it <= 33
+
+test "hammering on either leg or both loses to good timing" (reel: Reel, gap: HammeringGap) {
+  hammer = Manner.blindly(gap)
+  expect lead(reel, (ferryman, ferryman), (hammer, hammer)) > 0
+  expect lead(reel, (champion, champion), (hammer, champion)) > 0
+  expect lead(reel, (champion, champion), (champion, hammer)) > 0
+}
+
+test "the champion beats the ferryman" (reel: Reel) {
+  expect lead(reel, (champion, champion), (ferryman, ferryman)) > 0
+}
+
+// Of 40 races between crews that are as good as each other at coming home, how many go to the one
+// that stutters on the way out.
+fn wins_by_stuttering(home: Manner) -> Int {
+  var wins = 0
+  for reel in 1..=40 {
+    if lead(reel, (trickster, home), (champion, home)) > 0 { wins += 1 }
+  }
+
+  wins
+}
+
+test "a stutter is a fair gamble against a shaky rival, and a poor one against a sure rival" {
+  expect 12 <= wins_by_stuttering(ferryman) <= 28
+  expect wins_by_stuttering(champion) <= 8
+}
