@@ -2,8 +2,10 @@
 import random
 import ./units { second }
 
+pub const last_reel = 9999
+
 // The number of a reel of film, which seeds everything that's left to chance in one race.
-pub type Reel = Int where 1 <= it <= 9999
+pub type Reel = Int where 1 <= it <= last_reel
 
 // The current runs this many millimeters in a tick, until it begins to slacken.
 pub const full_current = 20

@@ -1,0 +1,46 @@
+// A race as it's shown: this turns the browser's milliseconds into ticks, and lets the pilots row.
+import ./crew { Crew }
+import ./pilot { Pilot }
+import ./race { Race }
+import ./river { Reel }
+import ./units { second }
+
+const tick_ms = 1000.0 / F64(second)
+
+pub type Screening {
+  pub readonly race: Race,
+  // The race's clock stops at the finish, but the film runs on.
+  pub readonly since_finish: Int = 0,
+  pilots: List<Pilot>,
+  spare_ms: F64 = 0.0,
+}
+
+pub fn Screening.new(reel: Reel, take pilots: List<Pilot>) -> Screening {
+  Screening { race: Race(reel), pilots }
+}
+
+pub fn Screening.advance(edit self, ms: F64) {
+  @spare_ms += ms
+  while @spare_ms >= tick_ms {
+    @spare_ms -= tick_ms
+    if @race.scene() == :finished { @since_finish += 1 }
+    for edit pilot in @pilots {
+      if pilot.presses(@race) { @race.press(pilot.crew) }
+    }
+
+    @race.tick()
+  }
+}
+
+pub fn Screening.is_piloted(self, crew: Crew) -> Bool { @pilots.any(pilot => pilot.crew == crew) }
+
+// A person presses a crew's key.
+pub fn Screening.press(edit self, crew: Crew) {
+  if not @is_piloted(crew) { @race.press(crew) }
+}
+
+// The film's time, in ticks since the starting drum.
+pub fn Screening.now(self) -> Int { @race.now + @since_finish }
+
+// How much of the next tick has passed, which lets the picture move smoothly between ticks.
+pub fn Screening.fraction(self) -> F64 { @spare_ms / tick_ms }
