@@ -1,5 +1,5 @@
-import test_tabs { wait }
-import ./playing { begin_race, has_ring, lower_waterline, row, upper_waterline }
+import test_tabs { BrowserTab, wait }
+import ./playing { begin_race, boat_x, tone_at, has_ring, lower_waterline, row, upper_waterline }
 
 with test_tabs
 
@@ -11,4 +11,22 @@ test "each stroke leaves a ring where it was made, in its own lane" {
   places = [2.5, 5.0, 7.5, 10.0, 12.5, 15.0, 20.0]
   expect places.filter(meters => has_ring(tab, upper_waterline, meters)) == [5.0, 10.0, 15.0]
   expect not places.any(meters => has_ring(tab, lower_waterline, meters))
+}
+
+// Whether the hulls in the upper and the lower lane are white.
+fn white_hulls(tab: BrowserTab) -> List<Bool> {
+  [upper_waterline, lower_waterline].map(y => tone_at(tab, boat_x + 64.0, y - 8.0) > 128)
+}
+
+test "at the splice the boats trade lanes, and the rings stay where they were" {
+  tab = begin_race()
+  wait(13s)
+  row(tab, "a", [500, 500])
+
+  // That stroke was 20 ms before the turn, and the boat ran on for 10 m behind the title card.
+  row(tab, "a", [2750])
+  expect white_hulls(tab) == [false, true] and has_ring(tab, upper_waterline, 10.2)
+  wait(1500ms)
+  expect white_hulls(tab) == [true, false] and has_ring(tab, upper_waterline, 10.2)
+  expect not has_ring(tab, lower_waterline, 10.2)
 }

@@ -1,6 +1,6 @@
 // Helpers for the page tests. They play reel 9 in a window of 1280 by 720, where a unit of the
 // picture is one pixel.
-import test_tabs { BrowserTab, open_tab, role, wait }
+import test_tabs { BrowserTab, open_blank_tab, role, wait }
 
 // Where each boat's strokes land.
 pub const boat_x = 691.0
@@ -9,10 +9,11 @@ pub const lower_waterline = 668.0
 
 // Returns as the first countdown ends.
 pub fn begin_race() -> BrowserTab {
-  tab = open_tab("/?reel=9")
+  tab = open_blank_tab()
   tab.resize(1280, 720)
   tab.set_frame_rate(4)
-  wait(3250ms)
+  tab.visit("/?reel=9")
+  wait(3s)
   tab
 }
 

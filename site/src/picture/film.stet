@@ -2,7 +2,8 @@
 import browser
 import /site/src/rules/crew { Crew }
 import /site/src/rules/screening { Screening }
-import ./pen { Pen, at, silver }
+import ./boat
+import ./ink { Pen, at, silver }
 import ./rings
 import ./screen { Screen }
 import ./shot { Shot }
@@ -24,4 +25,5 @@ fn draw_frame(pen: Pen, shot: Shot, screening: Screening) {
   pen.clip()
   water.draw(pen, shot)
   rings.draw(pen, shot, screening.race)
+  boat.draw(pen, shot, screening.race)
 }

@@ -2,7 +2,7 @@
 // between the two.
 import browser
 import /site/src/rules/crew { Crew }
-import ./pen { Pen }
+import ./ink { Pen }
 
 pub const band_height = 48.0
 

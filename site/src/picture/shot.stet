@@ -4,7 +4,7 @@ import /site/src/rules/crew { Crew }
 import /site/src/rules/race { Race }
 import /site/src/rules/river { full_current }
 import /site/src/rules/screening { Screening }
-import /site/src/rules/units { meter, second }
+import /site/src/rules/units { meter, second, top_speed }
 
 pub const units_per_mm = 32.0 / F64(meter)
 
@@ -20,6 +20,8 @@ pub data Shot {
   water_height: F64,
   // Where the boat is, in millimeters from the finish line.
   position: F64,
+  // The boat's speed, where 1 is top speed.
+  pace: F64,
   seconds: F64,
   // The current, from 1 as the race begins to -1 once the river has fully turned.
   flow: F64,
@@ -27,27 +29,27 @@ pub data Shot {
 
 pub fn Shot.new(screening: Screening, lane: Crew, width: F64, height: F64) -> Shot {
   race = screening.race
+  crew = race.crew_in(lane)
+  speed = F64(velocity(race, crew))
   Shot {
     lane,
     width,
     sky_height: height * 0.55,
     water_height: height * 0.45,
-    position: shown_position(screening, race.crew_in(lane)),
+    position: F64(race.position(crew)) + speed * ticks_ahead(screening),
+    pace: if race.scene() is :outward | :homeward { speed.abs() / F64(top_speed) } else { 0.0 },
     seconds: (F64(screening.now()) + screening.fraction()) / F64(second),
     flow: F64(race.river.current(screening.now())) / F64(full_current),
   }
 }
 
 // A boat is shown moving between ticks, and coasting to a stop after the finish.
-fn shown_position(screening: Screening, crew: Crew) -> F64 {
-  race = screening.race
-  ticks = match race.scene() {
+fn ticks_ahead(screening: Screening) -> F64 {
+  match screening.race.scene() {
     :outward | :homeward => screening.fraction()
     :finished => coasting_ticks * (1.0 - (-F64(screening.since_finish) / coasting_ticks).exp())
     else => 0.0
   }
-
-  F64(race.position(crew)) + F64(velocity(race, crew)) * ticks
 }
 
 fn velocity(race: Race, crew: Crew) -> Int {

@@ -1,6 +1,6 @@
 // The river's surface, which is choppy while the current runs and like glass when it stops.
 import browser
-import ./pen { Pen, mix, scatter, silver, stroke, wash }
+import ./ink { Pen, mix, scatter, silver, stroke, wash }
 import ./shot { Shot }
 
 const ripple_rows = 13
