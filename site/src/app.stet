@@ -1,21 +1,23 @@
 // The page: a canvas, and the keys that work it.
 import browser
 import ./game
-import ./picture/film
+import ./picture/film { Film }
 import ./picture/screen { Screen }
 import ./rules/crew { Crew }
 
 view Page() {
   <main class="dark" on.keydown={hear_key(event)}>
     <canvas role="img" aria-label="The river" on.mount={await project(element)}></canvas>
+    <canvas id="backdrop" hidden></canvas>
   </main>
 }
 
 fn project(canvas: HTMLCanvasElement) {
   pen = canvas.get_context("2d") else return
+  backdrop = document.element("canvas#backdrop").get_context("2d") else return
   loop {
     game.run_until(await Window.next_frame())
-    film.draw(pen, Screen.measure(), game.screening)
+    Film { pen, backdrop }.draw(Screen.measure(), game.screening)
   }
 }
 

@@ -3,27 +3,45 @@ import browser
 import /site/src/rules/crew { Crew }
 import /site/src/rules/screening { Screening }
 import ./boat
+import ./crowd
+import ./floats
 import ./ink { Pen, at, silver }
 import ./rings
 import ./screen { Screen }
 import ./shot { Shot }
+import ./sky
+import ./skyline
 import ./water
 
-pub fn draw(pen: Pen, screen: Screen, screening: Screening) {
-  screen.prepare(pen)
-  pen.fill_style = silver(0.04)
-  pen.fill_rect(0, 0, screen.width, screen.height)
+// The far bank is painted on a spare canvas, the backdrop, so that the water can reflect it.
+pub data Film { pen: Pen, backdrop: Pen }
+
+pub fn Film.draw(self, screen: Screen, screening: Screening) {
+  screen.prepare(@pen)
+  @pen.fill_style = silver(0.04)
+  @pen.fill_rect(0, 0, screen.width, screen.height)
   for lane in Crew.all {
     shot = Shot(screening, lane, screen.width, screen.frame_height())
-    at(pen, 0.0, screen.frame_top(lane) + shot.sky_height, () => draw_frame(pen, shot, screening))
+    Screen { ..screen, height: shot.sky_height }.prepare(@backdrop)
+    at(@backdrop, 0.0, shot.sky_height, () => draw_bank(@backdrop, shot))
+    at(@pen, 0.0, screen.frame_top(lane) + shot.sky_height, () => @draw_frame(shot, screening))
   }
 }
 
-fn draw_frame(pen: Pen, shot: Shot, screening: Screening) {
+fn draw_bank(pen: Pen, shot: Shot) {
+  sky.draw(pen, shot)
+  skyline.draw(pen, shot)
+  crowd.draw(pen, shot)
+  floats.draw(pen, shot)
+}
+
+fn Film.draw_frame(self, shot: Shot, screening: Screening) {
+  pen = @pen
   pen.begin_path()
   pen.rect(0, -shot.sky_height, shot.width, shot.sky_height + shot.water_height)
   pen.clip()
-  water.draw(pen, shot)
+  pen.draw_image(@backdrop.canvas, 0, -shot.sky_height, shot.width, shot.sky_height)
+  water.draw(pen, shot, @backdrop.canvas)
   rings.draw(pen, shot, screening.race)
   boat.draw(pen, shot, screening.race)
 }

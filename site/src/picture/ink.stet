@@ -67,3 +67,20 @@ pub fn wash(pen: Pen, width: F64, top: F64, bottom: F64, colors: [Text]) {
   pen.fill_style = gradient
   pen.fill_rect(0, top, width, bottom - top)
 }
+
+pub fn glow(pen: Pen, x: F64, y: F64, radius: F64, strength: F64) {
+  gradient = pen.create_radial_gradient(x, y, 0, x, y, radius)
+  gradient.add_color_stop(0, silver(1.0, alpha: strength))
+  gradient.add_color_stop(0.4, silver(1.0, alpha: strength * 0.35))
+  gradient.add_color_stop(1, silver(1.0, alpha: 0.0))
+  pen.fill_style = gradient
+  pen.fill_rect(x - radius, y - radius, 2.0 * radius, 2.0 * radius)
+}
+
+// Draws something, and then its mirror image about x = 0.
+pub fn mirrored(pen: Pen, draw: fn()) {
+  for _ in 0..2 {
+    draw()
+    pen.scale(-1, 1)
+  }
+}
