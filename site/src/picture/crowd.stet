@@ -1,10 +1,15 @@
 // The crowd on the embankment's steps, which sits until the water tells it to rise.
 import browser
-import math { pi }
+import math { pi, tau }
 import ./ink { Pen, ease, fill, line, oval, scatter, silver, stroke, wash }
 import ./shot { Shot }
+import ./stamps { Extent, stamp }
 
 const steps = 3
+
+// One stand of seats is repeated all along the bank.
+const stand_seats = 50
+const seat_width = 11.0
 
 // `risen` goes from 0, sitting, to 1, on their feet with their arms in the air.
 data Spectator { index: Int, x: F64, shoulder_y: F64, risen: F64, sway: F64 }
@@ -12,22 +17,33 @@ data Spectator { index: Int, x: F64, shoulder_y: F64, risen: F64, sway: F64 }
 pub fn draw(pen: Pen, shot: Shot) {
   wash(pen, shot.width, -45.0, 0.0, [silver(0.2), silver(0.08)])
   draw_pennants(pen, shot)
-  for step in reverse 0..steps { draw_step(pen, shot, step) }
+
+  // The crowd moves in a few jerky poses, as it would in a film that's cranked by hand.
+  standing = (shot.crowd_standing * 8.0).ceil() / 8.0
+  wave = if standing < 1.0 { 0.0 } else { (shot.seconds * 9.0).floor().floor_mod(6.0) / 6.0 }
+  extent = Extent { side: F64(stand_seats) * seat_width / 2.0 + 20.0, up: 84.0, down: 0.0 }
+  for (_, x) in shot.row(0.27, F64(stand_seats) * seat_width) {
+    stamp(pen, "crowd {standing} {wave}", x, 0.0, extent, plate => {
+      for step in reverse 0..steps { draw_step(plate, step, standing, wave) }
+    })
+  }
+
   wash(pen, shot.width, -7.0, 0.0, [silver(0.4), silver(0.06), silver(0.03)])
 }
 
-fn draw_step(pen: Pen, shot: Shot, step: Int) {
+fn draw_step(pen: Pen, step: Int, standing: F64, wave: F64) {
   floor = -7.0 - 11.0 * F64(step)
-  people = shot.row(0.28 - 0.015 * F64(step), 12.0).map(((index, x)) => {
+  people = List.filled_by(stand_seats, index => {
+    x = seat_width * F64(index - stand_seats / 2)
     eagerness = scatter(index, step)
-    risen = ease(shot.crowd_standing * 2.0 - eagerness)
-    sway = (shot.seconds * 8.0 + 40.0 * eagerness).sin()
+    risen = ease(standing * 2.0 - eagerness)
+    sway = (tau * wave + 40.0 * eagerness).sin()
     shoulder_y = floor - 5.0 - 3.0 * eagerness - risen * (8.0 + 4.0 * F64(step) + 1.5 * sway)
     Spectator { index: index * steps + step, x: x + 7.0 * eagerness, shoulder_y, risen, sway }
   })
 
   // Their faces catch the light as they stand.
-  light = 0.85 - 0.12 * F64(step) + 0.3 * shot.crowd_standing
+  light = 0.85 - 0.12 * F64(step) + 0.3 * standing
   for shade, tone in [0.2, 0.42, 0.75] {
     group = people.filter(one => (scatter(one.index, 7) * 3.0).floor() == F64(shade))
     draw_figures(pen, group, floor, tone * light)

@@ -11,12 +11,14 @@ import ./screen { Screen }
 import ./shot { Shot }
 import ./sky
 import ./skyline
+import ./stamps
 import ./water
 
 // The far bank is painted on a spare canvas, the backdrop, so that the water can reflect it.
 pub data Film { pen: Pen, backdrop: Pen }
 
 pub fn Film.draw(self, screen: Screen, screening: Screening) {
+  stamps.set_detail(screen.detail)
   screen.prepare(@pen)
   @pen.fill_style = silver(0.04)
   @pen.fill_rect(0, 0, screen.width, screen.height)

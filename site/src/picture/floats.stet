@@ -2,6 +2,7 @@
 import browser
 import ./ink { Pen, at, glow, mirrored, silver }
 import ./shot { Shot }
+import ./stamps { Extent, stamp }
 
 // Each figure is symmetrical, so these are the outlines of their right halves.
 const lotus = "M0-10C16-30 14-56 0-76M0-10C24-18 36-40 32-62 22-58 16-52 12-46M0-10C30-8 52-22 58-42 46-42 38-40 30-36"
@@ -14,12 +15,16 @@ const barge = "M-1-9H62Q76-10 84-24 82 0 62 1H-1Z"
 
 pub fn draw(pen: Pen, shot: Shot) {
   for (index, x) in shot.row(0.32, 560.0, shift: 130.0) {
-    figure = figures[index.floor_mod(figures.size)]
-    at(pen, x, 0.0, () => draw_float(pen, Path2D(figure), shot.seconds))
+    figure = index.floor_mod(figures.size)
+    chase = (shot.seconds * 6.0).floor().floor_mod(3.0) / 3.0
+    extent = Extent { side: 110.0, up: 146.0, down: 1.0 }
+    stamp(pen, "float {figure} {chase}", x, 0.0, extent, plate => {
+      draw_float(plate, Path2D(figures[figure]), chase)
+    })
   }
 }
 
-fn draw_float(pen: Pen, figure: Path2D, seconds: F64) {
+fn draw_float(pen: Pen, figure: Path2D, chase: F64) {
   glow(pen, 0.0, -36.0, 110.0, 0.55)
   pen.fill_style = silver(0.05)
   mirrored(pen, () => {
@@ -33,7 +38,7 @@ fn draw_float(pen: Pen, figure: Path2D, seconds: F64) {
 
   // A dash with no length and round ends is a lamp, and shifting the dashes makes the lamps chase.
   pen.set_line_dash([0.0, 5.0])
-  pen.line_dash_offset = -seconds * 5.0
+  pen.line_dash_offset = -chase * 5.0
   pen.stroke_style = silver(1.0)
   pen.line_width = 3
   mirrored(pen, () => pen.stroke(figure))

@@ -38,4 +38,7 @@ pub fn Screen.prepare(self, pen: Pen) {
   pen.set_transform(@detail, 0, 0, @detail, 0, 0)
   pen.line_cap = :round
   pen.line_join = :round
+
+  // Canvases are copied at their own size, where smoothing would be slow and would only blur them.
+  pen.image_smoothing_enabled = false
 }

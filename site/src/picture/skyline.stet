@@ -4,9 +4,12 @@ import browser
 import math { tau }
 import ./ink { Pen, at, fill, line, mirrored, oval, scatter, silver, stroke }
 import ./shot { Shot }
+import ./stamps { Extent, stamp }
 
 // The buildings stand behind the top of the embankment.
 const ground = -44.0
+
+const forest_width = 640.0
 
 type Landmark = palace | pagoda | stupa | arcade | stilt_houses | palms
 
@@ -21,24 +24,39 @@ table landmark_at(place: Int) -> Landmark {
 }
 
 pub fn draw(pen: Pen, shot: Shot) {
-  for (index, x) in shot.row(0.09, 64.0) {
-    at(pen, x + 50.0 * scatter(index, 1), ground, () => {
+  for (_, x) in shot.row(0.1, forest_width) {
+    stamp(
+      pen,
+      "forest",
+      x,
+      ground,
+      Extent { side: forest_width / 2.0 + 20.0, up: 76.0, down: 1.0 },
+      draw_forest,
+    )
+  }
+
+  for (place, x) in shot.row(0.2, 175.0) {
+    extent = Extent { side: 114.0, up: 138.0, down: 1.0 }
+    stamp(pen, "landmark {place}", x, ground, extent, plate => draw_landmark(plate, place))
+  }
+}
+
+fn draw_forest(pen: Pen) {
+  for palm in 0..10 {
+    at(pen, forest_width * (scatter(palm, 1) - 0.5), 0.0, () => {
       pen.scale(0.62, 0.62)
-      draw_palm(pen, 0.0, 52.0 + 46.0 * scatter(index, 2), 0.52)
+      draw_palm(pen, 0.0, 52.0 + 46.0 * scatter(palm, 2), 0.44)
     })
   }
 
-  draw_thicket(pen, shot.row(0.09, 22.0), 0.52, 22.0)
-  draw_thicket(pen, shot.row(0.15, 17.0), 0.33, 9.0)
-  for (place, x) in shot.row(0.2, 175.0) { at(pen, x, ground, () => draw_landmark(pen, place)) }
-}
-
-fn draw_thicket(pen: Pen, row: [(Int, F64)], tone: F64, height: F64) {
-  fill(pen, silver(tone), () => {
-    for (index, x) in row {
-      oval(pen, x, ground, 18.0, 6.0 + height * (0.4 + 0.6 * scatter(index, 3)))
-    }
-  })
+  for (tone, height) in [(0.5, 22.0), (0.33, 9.0)] {
+    fill(pen, silver(tone), () => {
+      for bush in 0..30 {
+        x = forest_width * (F64(bush) / 30.0 - 0.5)
+        oval(pen, x, 0.0, 18.0, 6.0 + height * (0.4 + 0.6 * scatter(bush, 3)))
+      }
+    })
+  }
 }
 
 fn draw_landmark(pen: Pen, place: Int) {
