@@ -3,6 +3,8 @@ import browser
 import /site/src/rules/crew { Crew }
 import /site/src/rules/screening { Screening }
 import ./boat
+import ./chart
+import ./hyacinths
 import ./crowd
 import ./floats
 import ./ink { Pen, at, silver }
@@ -28,6 +30,15 @@ pub fn Film.draw(self, screen: Screen, screening: Screening) {
     at(@backdrop, 0.0, shot.sky_height, () => draw_bank(@backdrop, shot))
     at(@pen, 0.0, screen.frame_top(lane) + shot.sky_height, () => @draw_frame(shot, screening))
   }
+
+  at(@pen, 0.0, screen.height / 2.0, () => draw_band(@pen, screen, screening))
+}
+
+fn draw_band(pen: Pen, screen: Screen, screening: Screening) {
+  close_up_x = screen.width - 100.0
+  chart.draw(pen, screening.race, close_up_x - hyacinths.close_up_radius - 30.0)
+  pen.translate(close_up_x, 0)
+  hyacinths.draw_close_up(pen, Shot(screening, :naga, screen.width, screen.frame_height()))
 }
 
 fn draw_bank(pen: Pen, shot: Shot) {
@@ -44,6 +55,8 @@ fn Film.draw_frame(self, shot: Shot, screening: Screening) {
   pen.clip()
   pen.draw_image(@backdrop.canvas, 0, -shot.sky_height, shot.width, shot.sky_height)
   water.draw(pen, shot, @backdrop.canvas)
+  hyacinths.draw_far(pen, shot)
+  hyacinths.draw_near(pen, shot)
   rings.draw(pen, shot, screening.race)
   boat.draw(pen, shot, screening.race)
 }

@@ -4,6 +4,9 @@ import math { tau }
 
 pub type Pen = CanvasRenderingContext2D
 
+const typeface =
+  "'Iowan Old Style', 'Palatino Linotype', Palatino, Georgia, 'Liberation Serif', serif"
+
 pub fn silver(tone: F64, alpha: F64 = 1.0) -> Text {
   level = (tone * 250.0).to_int_clamped(0, 250)
   "rgb({level} {level + 1} {level + 4} / {(alpha * 100.0).to_int_clamped(0, 100)}%)"
@@ -83,4 +86,16 @@ pub fn mirrored(pen: Pen, draw: fn()) {
     draw()
     pen.scale(-1, 1)
   }
+}
+
+// Writes words centered on a point, with a dark edge that keeps them legible over anything.
+pub fn write(pen: Pen, words: Str, x: F64, y: F64, size: Int, color: Str) {
+  pen.font = "bold {size}px {typeface}"
+  pen.text_align = :center
+  pen.text_baseline = :middle
+  pen.stroke_style = silver(0.03)
+  pen.line_width = 5
+  pen.stroke_text(words, x, y)
+  pen.fill_style = color
+  pen.fill_text(words, x, y)
 }

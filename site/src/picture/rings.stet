@@ -17,8 +17,7 @@ pub fn draw(pen: Pen, shot: Shot, race: Race) {
   for index, ring in race.out.of(shot.lane).rings {
     x = shot.x_of(ring)
     if x < -radius or x > shot.width + radius { continue }
-    mark = if race.home is some(home) { home.of(shot.lane.rival()).mark_of(index) } else { none }
-    at(pen, x, shot.waterline(), () => draw_ring(pen, mark))
+    at(pen, x, shot.waterline(), () => draw_ring(pen, race.mark_of(shot.lane, index)))
   }
 }
 

@@ -25,6 +25,8 @@ pub data Shot {
   seconds: F64,
   // The current, from 1 as the race begins to -1 once the river has fully turned.
   flow: F64,
+  // How far things have drifted, where 1 is as far as the full current takes them in a second.
+  drift: F64,
   crowd_standing: F64,
 }
 
@@ -41,6 +43,7 @@ pub fn Shot.new(screening: Screening, lane: Crew, width: F64, height: F64) -> Sh
     pace: if race.scene() is :outward | :homeward { speed.abs() / F64(top_speed) } else { 0.0 },
     seconds: (F64(screening.now()) + screening.fraction()) / F64(second),
     flow: F64(race.river.current(screening.now())) / F64(full_current),
+    drift: F64(screening.drift) / F64(full_current * second),
     crowd_standing: F64(race.river.crowd_standing(race.now)) / 100.0,
   }
 }

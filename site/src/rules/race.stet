@@ -1,6 +1,6 @@
 // One race, from the first countdown to the finish line.
 import ./crew { Both, Crew }
-import ./homeward { Homeward }
+import ./homeward { Homeward, Strike }
 import ./outward { Outward }
 import ./river { Reel, River }
 import ./units { second }
@@ -67,6 +67,11 @@ pub fn Race.position(self, crew: Crew) -> Int {
 
 pub fn Race.crew_in(self, lane: Crew) -> Crew {
   if @home is none { lane } else { lane.rival() }
+}
+
+// What became of one of a lane's rings, if the boat that's coming home has dealt with it.
+pub fn Race.mark_of(self, lane: Crew, ring: Size) -> Strike? {
+  (try @home).of(lane.rival()).mark_of(ring)
 }
 
 // A key does nothing unless the boats are racing.

@@ -11,6 +11,8 @@ pub type Screening {
   pub readonly race: Race,
   // The race's clock stops at the finish, but the film runs on.
   pub readonly since_finish: Int = 0,
+  // How many millimeters the current has carried things since the film began.
+  pub readonly drift: Int = 0,
   pilots: List<Pilot>,
   spare_ms: F64 = 0.0,
 }
@@ -24,6 +26,7 @@ pub fn Screening.advance(edit self, ms: F64) {
   while @spare_ms >= tick_ms {
     @spare_ms -= tick_ms
     if @race.scene() == :finished { @since_finish += 1 }
+    @drift += @race.river.current(@now())
     for edit pilot in @pilots {
       if pilot.presses(@race) { @race.press(pilot.crew) }
     }

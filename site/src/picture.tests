@@ -1,3 +1,4 @@
+// These read pixels from the canvas, to check that the picture shows what happened.
 import test_tabs { BrowserTab, wait }
 import ./playing { begin_race, boat_x, tone_at, has_ring, lower_waterline, row, upper_waterline }
 
@@ -29,4 +30,41 @@ test "at the splice the boats trade lanes, and the rings stay where they were" {
   wait(1500ms)
   expect white_hulls(tab) == [true, false] and has_ring(tab, upper_waterline, 10.2)
   expect not has_ring(tab, lower_waterline, 10.2)
+}
+
+test "the chart has a dot for each ring, and each boat where it is" {
+  tab = begin_race()
+  row(tab, "l", [500, 500, 500])
+
+  // The chart begins at x = 132, with 4 pixels to a meter, and the boats started 2 m out.
+  dots = [2.0, 4.0, 7.0, 9.0, 12.0, 14.0].filter(
+    meters => tone_at(tab, 132.0 + 4.0 * meters, 370.0) > 200
+  )
+  expect dots == [2.0, 7.0, 12.0]
+  expect tone_at(tab, 132.0 + 4.0 * 17.0 + 16.0, 371.0) > 200
+  expect tone_at(tab, 132.0 + 4.0 * 17.0 + 16.0, 351.0) < 100
+}
+
+// A sample of the pixels in the close-up of the hyacinths.
+fn close_up(tab: BrowserTab) -> List<Int> {
+  List.filled_by(48, i => tone_at(tab, 1142.0 + 5.0 * F64(i / 3), 338.0 + 30.0 * F64(i % 3)))
+}
+
+// How many of those change in a quarter of a second.
+fn stirring(tab: BrowserTab) -> Int {
+  before = close_up(tab)
+  wait(250ms)
+  var changed = 0
+  for i, tone in close_up(tab) {
+    if (tone - before[i]).abs() > 30 { changed += 1 }
+  }
+
+  changed
+}
+
+test "the hyacinths have all but stopped before the river turns" {
+  tab = begin_race()
+  expect stirring(tab) >= 12
+  wait(13_500ms)
+  expect stirring(tab) <= 3
 }
