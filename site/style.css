@@ -31,3 +31,17 @@ canvas {
   width: 100%;
   height: 100%;
 }
+
+kbd {
+  padding: 0 0.35em;
+  border: 1px solid;
+  border-bottom-width: 3px;
+  border-radius: 0.2em;
+  background: none;
+  color: inherit;
+  font: inherit;
+  font-weight: bold;
+}
+
+.crew-naga { background: var(--soot); color: var(--silver) }
+.crew-hamsa { background: var(--silver); color: var(--soot) }

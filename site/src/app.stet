@@ -1,5 +1,6 @@
 // The page: a canvas, and the keys that work it.
 import browser
+import ./captions { Captions }
 import ./game
 import ./picture/film { Film }
 import ./picture/screen { Screen }
@@ -9,6 +10,7 @@ view Page() {
   <main class="dark" on.keydown={hear_key(event)}>
     <canvas role="img" aria-label="The river" on.mount={await project(element)}></canvas>
     <canvas id="backdrop" hidden></canvas>
+    <Captions/>
   </main>
 }
 

@@ -5,7 +5,8 @@ import ./playing { begin_race, boat_x, tone_at, has_ring, lower_waterline, row, 
 with test_tabs
 
 test "each stroke leaves a ring where it was made, in its own lane" {
-  tab = begin_race()
+  set_time_limit(3m)
+  tab = begin_race(is_full_size: true)
   row(tab, "a", [500, 500, 500])
 
   // At 10 m a second, the strokes were made 5, 10 and 15 m back.
@@ -20,7 +21,8 @@ fn white_hulls(tab: BrowserTab) -> List<Bool> {
 }
 
 test "at the splice the boats trade lanes, and the rings stay where they were" {
-  tab = begin_race()
+  set_time_limit(3m)
+  tab = begin_race(is_full_size: true)
   wait(13s)
   row(tab, "a", [500, 500])
 
@@ -33,7 +35,8 @@ test "at the splice the boats trade lanes, and the rings stay where they were" {
 }
 
 test "the chart has a dot for each ring, and each boat where it is" {
-  tab = begin_race()
+  set_time_limit(3m)
+  tab = begin_race(is_full_size: true)
   row(tab, "l", [500, 500, 500])
 
   // The chart begins at x = 132, with 4 pixels to a meter, and the boats started 2 m out.
@@ -63,7 +66,8 @@ fn stirring(tab: BrowserTab) -> Int {
 }
 
 test "the hyacinths have all but stopped before the river turns" {
-  tab = begin_race()
+  set_time_limit(3m)
+  tab = begin_race(is_full_size: true)
   expect stirring(tab) >= 12
   wait(13_500ms)
   expect stirring(tab) <= 3

@@ -1,16 +1,16 @@
-// Helpers for the page tests. They play reel 9 in a window of 1280 by 720, where a unit of the
-// picture is one pixel.
+// Helpers for the page tests. They play reel 9, on which the river turns after 14.02 s.
 import test_tabs { BrowserTab, open_blank_tab, role, wait }
 
-// Where each boat's strokes land.
+// Where each boat's strokes land, in a full-size window.
 pub const boat_x = 691.0
 pub const upper_waterline = 284.0
 pub const lower_waterline = 668.0
 
-// Returns as the first countdown ends.
-pub fn begin_race() -> BrowserTab {
+// Returns as the first countdown ends. At full size a unit of the picture is one pixel, but a small
+// window is much quicker to paint.
+pub fn begin_race(is_full_size: Bool = false) -> BrowserTab {
   tab = open_blank_tab()
-  tab.resize(1280, 720)
+  if is_full_size { tab.resize(1280, 720) } else { tab.resize(410, 360) }
   tab.set_frame_rate(4)
   tab.visit("/?reel=9")
   wait(3s)

@@ -4,6 +4,7 @@ import /site/src/rules/crew { Crew }
 import /site/src/rules/screening { Screening }
 import ./boat
 import ./chart
+import ./guides
 import ./hyacinths
 import ./crowd
 import ./floats
@@ -57,6 +58,8 @@ fn Film.draw_frame(self, shot: Shot, screening: Screening) {
   water.draw(pen, shot, @backdrop.canvas)
   hyacinths.draw_far(pen, shot)
   hyacinths.draw_near(pen, shot)
+  guides.draw_finish_line(pen, shot)
   rings.draw(pen, shot, screening.race)
+  guides.draw(pen, shot, screening.race)
   boat.draw(pen, shot, screening.race)
 }

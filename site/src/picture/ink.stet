@@ -88,14 +88,11 @@ pub fn mirrored(pen: Pen, draw: fn()) {
   }
 }
 
-// Writes words centered on a point, with a dark edge that keeps them legible over anything.
+// Writes words centered on a point.
 pub fn write(pen: Pen, words: Str, x: F64, y: F64, size: Int, color: Str) {
   pen.font = "bold {size}px {typeface}"
   pen.text_align = :center
   pen.text_baseline = :middle
-  pen.stroke_style = silver(0.03)
-  pen.line_width = 5
-  pen.stroke_text(words, x, y)
   pen.fill_style = color
   pen.fill_text(words, x, y)
 }

@@ -7,7 +7,7 @@ import /site/src/rules/units { ring_radius }
 import ./ink { Pen, at, fill, line, oval, silver, stroke }
 import ./shot { Shot, units_per_mm }
 
-const radius = F64(ring_radius) * units_per_mm
+pub const radius = F64(ring_radius) * units_per_mm
 const heart = F64(heart_radius) * units_per_mm
 
 // The camera is low, so a circle on the water looks this flat.
@@ -34,4 +34,4 @@ fn draw_ring(pen: Pen, mark: Strike?) {
   fill(pen, silver(1.0), () => circle(pen, heart))
 }
 
-fn circle(pen: Pen, size: F64) { oval(pen, 0.0, 0.0, size, size * flatness) }
+pub fn circle(pen: Pen, size: F64) { oval(pen, 0.0, 0.0, size, size * flatness) }

@@ -37,6 +37,15 @@ pub fn Race.splices_at(self) -> Int { @river.turns_at + card_length + glimpse_le
 
 pub fn Race.heads_home_at(self) -> Int { @splices_at() + countdown }
 
+// How long is left, during either of the two countdowns.
+pub fn Race.ticks_to_start(self) -> Int? {
+  match @scene() {
+    :ready => -@now
+    :traded => @heads_home_at() - @now
+    else => none
+  }
+}
+
 pub fn Race.scene(self) -> Scene {
   claim (result == :outward) == (0 <= @now < @river.turns_at)
   claim (result == :title_card) == (0 <= @now - @river.turns_at < card_length)

@@ -11,3 +11,8 @@ pub const top_speed = 100
 pub const recovery = 30
 
 pub const ring_radius = 1100
+
+// This rounds up, so that a boat is only said to be 0 m from home once it's there.
+pub fn whole_meters(distance: Int) -> Int { max(distance, 0).ceil_div(meter) }
+
+expect [-50, 0, 1, 1000, 1001].map(whole_meters) == [0, 0, 1, 1, 2]

@@ -1,0 +1,71 @@
+/* These lie over the frames that picture/screen.stet and picture/shot.stet lay out. */
+.lane {
+  --boat-x: min(54vw, 100vw - 440 * var(--unit));
+
+  position: absolute;
+  inset-inline: 0;
+  height: calc(50% - 24 * var(--unit));
+  font-size: max(20 * var(--unit), 13px);
+  pointer-events: none;
+}
+
+.lane-naga { top: 0 }
+.lane-hamsa { bottom: 0 }
+
+p {
+  position: absolute;
+  margin: 0;
+  line-height: 1.3;
+}
+
+.nameplate {
+  top: 0.6em;
+  left: calc(44 * var(--unit));
+  padding: 0.15em 0.7em;
+  border: 1px solid;
+}
+
+.nameplate strong {
+  margin-right: 0.4em;
+  font-variant: small-caps;
+  letter-spacing: 0.06em;
+}
+
+.call {
+  right: calc(100% - var(--boat-x) + 22 * var(--unit));
+  bottom: calc(15.3% + 28 * var(--unit));
+  padding: 0 0.45em;
+  background: rgb(11 11 12 / 80%);
+  font-size: 1.3em;
+  font-style: italic;
+  font-weight: bold;
+}
+
+.advice {
+  top: 34%;
+  left: 50%;
+  translate: -50% -50%;
+  width: max-content;
+  max-width: 88%;
+  padding: 0.45em 1em;
+  border: 3px double;
+  background: var(--soot);
+  font-size: 1.2em;
+  text-align: center;
+}
+
+/* The numbered circle of a film's leader. */
+.countdown {
+  top: 50%;
+  left: 50%;
+  translate: -50% -50%;
+  width: 1.35em;
+  border: 0.09em double;
+  border-radius: 50%;
+  background: var(--soot);
+  font-size: max(60 * var(--unit), 36px);
+  font-weight: bold;
+  line-height: 1.17em;
+  text-align: center;
+  pointer-events: none;
+}

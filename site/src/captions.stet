@@ -1,0 +1,67 @@
+// The words that are laid over each lane, so that everything can be followed without sound.
+import ./game
+import ./rules/crew { Crew }
+import ./rules/homeward { Strike }
+import ./rules/outward { Stroke }
+import ./rules/race { Race }
+import ./rules/units { second, whole_meters }
+
+table name_stroke(stroke: Stroke) -> Str {
+  :even   => "Even"
+  :ragged => "Stutter"
+  :rushed => "Rushed"
+  :late   => "Slow"
+  :clash  => "Too fast!"
+}
+
+table name_strike(strike: Strike) -> Str {
+  :clean  => "Clean!"
+  :early  => "Early"
+  :late   => "Late"
+  :missed => "Missed"
+  :splash => "Splash!"
+}
+
+// The word for what a crew last did, and how many ticks ago that was.
+fn call(race: Race, crew: Crew) -> (Text, Int)? {
+  if race.scene() == :outward {
+    boat = race.out.of(crew)
+    return (name_stroke(try boat.last_press), boat.since_press)
+  }
+
+  if race.scene() != :homeward { return none }
+  boat = (try race.home).of(crew)
+  (name_strike(try boat.last_strike), boat.since_strike)
+}
+
+pub view Captions() {
+  for lane in Crew.all { <Lane lane={lane}/> }
+  if game.screening.race.ticks_to_start() is some(ticks) {
+    <p class="countdown" role="timer">{ticks.ceil_div(second)}</p>
+  }
+}
+
+view Lane(lane: Crew) {
+  race = game.screening.race
+  crew = race.crew_in(lane)
+
+  <section class="lane lane-{lane.name}" aria-label={crew.title}>
+    <p class="nameplate crew-{crew.name}">
+      <strong>{crew.title}</strong>
+      " {whole_meters(race.position(crew))} m "
+      if race.home is none { "out" } else { "from home" }
+    </p>
+    if call(race, crew) is some((word, age)) and age < 60 {
+      <p class="call" style.opacity={min(2.0 - F64(age) / 30.0, 1.0)}>{word}</p>
+    }
+    if race.ticks_to_start() is not none and not game.screening.is_piloted(crew) {
+      <p class="advice">
+        if race.home is none {
+          "Tap " <kbd>{crew.key}</kbd> " steadily, each time the hoop closes."
+        } else {
+          "You’re here now! Tap " <kbd>{crew.key}</kbd> " as each ring meets your prow."
+        }
+      </p>
+    }
+  </section>
+}
