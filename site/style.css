@@ -45,3 +45,39 @@ kbd {
 
 .crew-naga { background: var(--soot); color: var(--silver) }
 .crew-hamsa { background: var(--silver); color: var(--soot) }
+
+.title-card {
+  display: flex;
+  flex-direction: column;
+  gap: 0.85em;
+  padding: 2.2em;
+  outline: 0.25em double var(--pewter);
+  outline-offset: -0.95em;
+  background: radial-gradient(#1e1f21, var(--soot) 80%);
+  box-shadow: 0 0 3em black;
+  color: var(--silver);
+  font-size: max(18 * var(--unit), 14px);
+  line-height: 1.35;
+  text-align: center;
+}
+
+.title-card :is(h1, h2, h3, p) { margin: 0 }
+.title-card h2 { font-size: 2em }
+
+.title-card :is(h1, h2) {
+  font-style: italic;
+  font-weight: normal;
+  line-height: 1.1;
+  text-shadow: 0 0 0.4em rgb(255 255 255 / 45%);
+}
+
+.title-card button {
+  flex-shrink: 0;
+  height: auto;
+  padding: 0.5em;
+  line-height: 1.3;
+}
+
+.choices { display: flex; gap: 0.5em }
+.choices button { flex: 1 }
+button { font-size: 1em }

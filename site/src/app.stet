@@ -1,6 +1,7 @@
 // The page: a canvas, and the keys that work it.
 import browser
 import ./captions { Captions }
+import ./cards { Cards }
 import ./game
 import ./picture/film { Film }
 import ./picture/screen { Screen }
@@ -10,7 +11,8 @@ view Page() {
   <main class="dark" on.keydown={hear_key(event)}>
     <canvas role="img" aria-label="The river" on.mount={await project(element)}></canvas>
     <canvas id="backdrop" hidden></canvas>
-    <Captions/>
+    if game.mode != :titles { <Captions/> }
+    <Cards/>
   </main>
 }
 

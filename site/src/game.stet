@@ -1,31 +1,69 @@
-// The page's state: the race that's showing, and the clock that runs it.
+// The page's state: who is playing, the race that's showing, and the clock that runs it.
 import router
-import ./rules/crew { Crew }
+import ./rules/crew { Both, Crew }
+import ./rules/pilot { Pilot, Skipper }
 import ./rules/river { Reel, last_reel }
 import ./rules/screening { Screening }
 
 // If the browser stalls for longer than this many milliseconds, the race waits for it.
 const longest_stall = 300.0
 
-pub var screening = Screening(choose_reel(), [])
+// Behind the opening titles, the computer races itself.
+pub type Mode = titles | racing
+
+pub var mode = Mode.titles
+pub var screening = demonstration()
+pub var wins = Both { naga: 0, hamsa: 0 }
+
+// Who rows the Hamsa, unless it's a second player.
+var rival: Skipper? = none
 
 // The time on the browser's clock that the race has been run up to.
 var shown_until: F64? = none
 
-// An address such as /?reel=7 fixes the reel.
-fn choose_reel() -> Reel {
-  asked = router.query("reel")?.to_int() else 0
-  Reel.of(asked) else (1 + Random.below(last_reel))
+fn any_reel() -> Reel { 1 + Random.below(last_reel) }
+
+fn demonstration() -> Screening {
+  reel = any_reel()
+  Screening(reel, [Pilot(:naga, :champion, reel), Pilot(:hamsa, :trickster, reel)])
+}
+
+pub fn show_titles() {
+  @mode = :titles
+  @screening = demonstration()
+}
+
+// An address such as /?reel=9 chooses the first reel.
+pub fn begin_match(skipper: Skipper?) {
+  @rival = skipper
+  @wins = Both { naga: 0, hamsa: 0 }
+  begin_race(Reel.of(router.query("reel")?.to_int() else 0) else any_reel())
+}
+
+pub fn race_again() { begin_race(@screening.race.river.reel % last_reel + 1) }
+
+fn begin_race(reel: Reel) {
+  @mode = :racing
+  @screening =
+    Screening(reel, if @rival is some(skipper) { [Pilot(:hamsa, skipper, reel)] } else { [] })
 }
 
 pub fn run_until(time: F64) {
   from = @shown_until else time
   @shown_until = max(from, time)
+  was_undecided = @screening.race.outcome() is none
   @screening.advance((time - from).clamp(0.0, longest_stall))
+  if @mode == :titles {
+    if @screening.is_over() { @screening = demonstration() }
+    @screening.skip_to_rowing()
+  } else if was_undecided and @screening.race.outcome() is some(:won(winner)) {
+    @wins.of(winner) += 1
+  }
 }
 
 // A press is judged at the time when it happened, and not at the frame before.
 pub fn press(crew: Crew, time: F64) {
+  if @mode != :racing { return }
   run_until(time)
   @screening.press(crew)
 }

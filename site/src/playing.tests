@@ -6,13 +6,19 @@ pub const boat_x = 691.0
 pub const upper_waterline = 284.0
 pub const lower_waterline = 668.0
 
-// Returns as the first countdown ends. At full size a unit of the picture is one pixel, but a small
-// window is much quicker to paint.
-pub fn begin_race(is_full_size: Bool = false) -> BrowserTab {
+// At full size a unit of the picture is one pixel, but a small window is much quicker to paint.
+pub fn open_titles(is_full_size: Bool = false) -> BrowserTab {
   tab = open_blank_tab()
   if is_full_size { tab.resize(1280, 720) } else { tab.resize(410, 360) }
   tab.set_frame_rate(4)
   tab.visit("/?reel=9")
+  tab
+}
+
+// Returns as the first countdown ends.
+pub fn begin_race(is_full_size: Bool = false) -> BrowserTab {
+  tab = open_titles(is_full_size: is_full_size)
+  tab.click("Two players")
   wait(3s)
   tab
 }

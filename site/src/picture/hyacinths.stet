@@ -31,8 +31,8 @@ pub fn draw_close_up(pen: Pen, shot: Shot) {
   fill(pen, silver(0.6 - 0.36 * shot.flow.abs()), () => oval(pen, 0.0, 0.0, radius, radius))
   pen.clip()
   for row, y in [-22.0, 8.0, 38.0] {
-    x = (shot.drift * (70.0 + 16.0 * F64(row)) + 70.0 * F64(row)).floor_mod(160.0) - 80.0
-    for repeat in [-160.0, 0.0, 160.0] {
+    x = (shot.drift * (70.0 + 16.0 * F64(row)) + 45.0 * F64(row)).floor_mod(104.0) - 52.0
+    for repeat in [-104.0, 0.0, 104.0] {
       at(pen, x + repeat, y, () => {
         draw_trail(pen, shot.flow)
         draw_floater(pen)

@@ -35,6 +35,14 @@ pub fn Screening.advance(edit self, ms: F64) {
   }
 }
 
+// Cuts any countdown or title card that's showing.
+pub fn Screening.skip_to_rowing(edit self) {
+  while @race.scene() is :ready | :title_card | :glimpse | :traded { @advance(tick_ms) }
+}
+
+// The film lingers on the finish for a moment, which also gives a player time to stop tapping.
+pub fn Screening.is_over(self) -> Bool { @since_finish >= 2 * second }
+
 pub fn Screening.is_piloted(self, crew: Crew) -> Bool { @pilots.any(pilot => pilot.crew == crew) }
 
 // A person presses a crew's key.

@@ -1,0 +1,72 @@
+/* On a wide screen a card stands to the left, and leaves the boats in view. */
+.billing {
+  position: absolute;
+  top: 50%;
+  left: 50%;
+  translate: -50% -50%;
+  width: min(30em, 100% - 16px);
+  max-height: calc(100% - 12px);
+  overflow-y: auto;
+}
+
+@media (min-aspect-ratio: 3 / 2) and (min-height: 480px) {
+  .billing { left: 27% }
+}
+
+/* A phone that's on its side has no height to spare. */
+@media (max-height: 479px) {
+  .billing { width: min(50em, 100% - 16px); gap: 0.4em; padding-block: 1.5em }
+  .billing .lotus { display: none }
+}
+
+.intertitle {
+  position: absolute;
+  inset: 0;
+  display: grid;
+  padding: calc(56 * var(--unit));
+  background: var(--soot);
+}
+
+.intertitle .title-card {
+  justify-content: center;
+  font-size: calc(42 * var(--unit));
+}
+
+h1 { font-size: 2.45em }
+b { font-variant: small-caps; letter-spacing: 0.04em }
+
+.kicker {
+  color: var(--pewter);
+  font-size: 0.8em;
+  letter-spacing: 0.2em;
+  text-transform: uppercase;
+}
+
+.aside { color: var(--pewter); font-style: italic }
+
+.lotus {
+  flex: none;
+  align-self: center;
+  width: 12em;
+  fill: none;
+  stroke: var(--silver);
+  stroke-width: 1.2;
+}
+
+.skipper { flex-direction: column; gap: 0; font-size: 0.92em }
+.skipper small { color: var(--pewter); font-size: 0.9em; font-style: italic }
+
+.record h3 {
+  display: flex;
+  justify-content: space-between;
+  padding: 0.15em 0.7em;
+  border: 1px solid var(--silver);
+  font-size: 1.1em;
+  font-variant: small-caps;
+}
+
+.rhythm { display: block; width: 100%; margin-block: 0.5em }
+.ring-clean { fill: var(--silver) }
+.ring-early, .ring-late { fill: #85878b }
+.ring-missed { fill: none; stroke: #85878b }
+.ring-ahead { fill: #333437 }

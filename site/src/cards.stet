@@ -1,0 +1,136 @@
+// The title cards: the opening titles, the announcement of the turn, and the result.
+import ./game
+import ./rules/crew { Crew }
+import ./rules/homeward { Homeward }
+import ./rules/pilot { Skipper }
+import ./rules/race { Race }
+import ./rules/units { whole_meters }
+
+table introduce(skipper: Skipper) -> (Str, Str) {
+  :ferryman  => ("The Ferryman", "easy-going")
+  :trickster => ("The Trickster", "all stutter")
+  :champion  => ("The Champion", "like clockwork")
+}
+
+pub view Cards() {
+  live is_turning = game.screening.race.scene() == :title_card
+  live is_over = game.screening.is_over()
+
+  if game.mode == :titles {
+    <Titles/>
+  } else if @is_turning {
+    <div class="intertitle" role="alert">
+      <div class="title-card">
+        <Lotus/>
+        <h2>"The river turns!"</h2>
+        <p class="aside" lang="fr">"Le fleuve change de sens !"</p>
+      </div>
+    </div>
+  } else if @is_over {
+    <Result race={game.screening.race}/>
+  }
+}
+
+view Lotus() {
+  <svg class="lotus" viewBox="-110 -30 220 34" aria-hidden="true">
+    for side in [1, -1] {
+      <path
+        transform="scale({side} 1)"
+        d="M0 0C8-8 7-19 0-28M0 0C11-3 16-12 15-22Q9-20 6-15M0 0C13 1 22-5 26-14Q18-14 14-10M24 0H100l4-3 4 3-4 3-4-3"
+      />
+    }
+  </svg>
+}
+
+view Titles() {
+  <section class="title-card billing" aria-label="Opening titles">
+    <p class="kicker">"The Water Festival · Phnom Penh"</p>
+    <h1>"When the River Turns"</h1>
+    <Lotus/>
+    <p>
+      <b>"Row out. "</b>
+      "Every stroke leaves a ring. Even strokes travel farthest, but a stutter is horrible to follow."
+    </p>
+    <p>
+      <b>"Watch the hyacinths. "</b>
+      "When they stop, the river turns, and the two boats trade places."
+    </p>
+    <p>
+      <b>"Race home "</b>
+      "from wherever your rival got to, striking each of their rings as you reach it."
+    </p>
+    <button class="primary" aria-label="Two players" autofocus on.click={game.begin_match(none)}>
+      "Two players" <kbd>{Crew.naga.key}</kbd> "and" <kbd>{Crew.hamsa.key}</kbd>
+    </button>
+    <p class="aside">"or row alone, against"</p>
+    <div class="choices">
+      for skipper in Skipper.all {
+        (name, manner) = introduce(skipper)
+        <button class="skipper" aria-label={name} on.click={game.begin_match(skipper)}>
+          {name} <small>{manner}</small>
+        </button>
+      }
+    </div>
+  </section>
+}
+
+view Result(race: Race) {
+  <section class="title-card billing" aria-label="The result">
+    <p class="kicker">"End of reel {race.river.reel}"</p>
+    <div role="alert">
+      if race.outcome() is some(:won(winner)) {
+        margin = whole_meters(race.position(winner.rival()))
+        <h2>"The {winner.title} wins"</h2>
+        <p class="aside">
+          if margin == 0 { "by a whisker" } else { "by {margin} m" }
+        </p>
+      } else {
+        <h2>"A dead heat"</h2>
+      }
+    </div>
+    <Lotus/>
+    if race.home is some(home) {
+      for crew in Crew.all {
+        <Record crew={crew} rowed_out={race.out.of(crew).position} boat={home.of(crew)}/>
+      }
+    }
+    <div class="choices">
+      <button class="primary" autofocus on.click={game.race_again()}>"Race again"</button>
+      <button on.click={game.show_titles()}>"Back to the titles"</button>
+    </div>
+  </section>
+}
+
+// How one crew did, over a picture of the rhythm that it inherited.
+view Record(crew: Crew, rowed_out: Int, boat: Homeward) {
+  struck = boat.marks.count(mark => mark != :missed)
+  clean = boat.marks.count(mark => mark == :clean)
+
+  <div class="record">
+    <h3 class="crew-{crew.name}">
+      {crew.title} <span>" {game.wins.of(crew).with_noun("win", "wins")}"</span>
+    </h3>
+    <svg class="rhythm" viewBox="0 -6 480 12" aria-hidden="true">
+      for index, ring in boat.rings key index {
+        fate = boat.mark_of(index)?.name else "ahead"
+        <ellipse
+          class="ring-{fate}"
+          cx={ring * 470 / (boat.rings.last() else ring)}
+          cy="0"
+          rx="2.6"
+          ry="4.5"
+        />
+      }
+    </svg>
+    <p>
+      "Stranded its rival {whole_meters(rowed_out)} m out. "
+      <br/>
+      if boat.rings.is_empty() {
+        "Was left no rings to strike."
+      } else {
+        "Struck {struck} of {boat.rings.size.with_noun("ring", "rings")}, {clean} cleanly, "
+        "with {boat.splashes.with_noun("splash", "splashes")}."
+      }
+    </p>
+  </div>
+}

@@ -1,0 +1,79 @@
+import test_tabs { BrowserTab, becomes_true, css, role, wait }
+import ./playing { begin_race, open_titles, row }
+
+with test_tabs
+
+test "a whole race is announced, scored and followed by another" {
+  set_time_limit(3m)
+  tab = begin_race()
+
+  // The Hamsa makes three strokes, and the Naga rows all the way.
+  for stroke in 0..28 {
+    if stroke >= 25 { tab.press("l") }
+    row(tab, "a", [500])
+  }
+
+  expect not tab.is_visible("The river turns!")
+  wait(250ms)
+  expect tab.is_visible("The river turns!")
+
+  // The Naga reaches the first ring at 21.54 s, strikes the second early and ignores the third.
+  wait(7290ms)
+  row(tab, "a", [420, 7000])
+  expect tab.texts(css("h2")) == ["The Black Naga wins"]
+  expect tab.texts(css(".record")) == [
+    "Black Naga 1 win Stranded its rival 153 m out. Struck 2 of 3 rings, 1 cleanly, with 0 splashes.",
+    "White Hamsa 0 wins Stranded its rival 50 m out. Struck 0 of 28 rings, 0 cleanly, with 0 splashes.",
+  ]
+  expect [".ring-clean", ".ring-early", "ellipse"].map(ring => tab.count(css(ring))) == [1, 1, 31]
+  margin = tab.texts(css(".aside"))[0].replace("by ", "")
+  expect tab.texts(css(".nameplate"))
+    == ["White Hamsa {margin} from home", "Black Naga 0 m from home"]
+
+  // A player who's still tapping doesn't dismiss the result, and Enter does.
+  row(tab, "l", [250])
+  expect tab.is_visible("End of reel 9")
+  tab.press("enter")
+  expect tab.texts(css(".nameplate")) == ["Black Naga 2 m out", "White Hamsa 2 m out"]
+  expect tab.texts(role(:timer)) == ["3"]
+}
+
+// The crew with this key makes the race's only stroke, which strands its rival a little farther
+// out. This returns the two crews' wins.
+fn win_lazily(tab: BrowserTab, key: Str) -> List<Text> {
+  row(tab, key, [24_000])
+  expect becomes_true(15s, () => tab.is_visible("Race again"))
+  tab.texts(css(".record h3 span"))
+}
+
+test "wins add up over a match, and a new match starts from nothing" {
+  set_time_limit(5m)
+  tab = begin_race()
+  expect win_lazily(tab, "l") == ["0 wins", "1 win"]
+  tab.click("Race again")
+  wait(3500ms)
+  expect win_lazily(tab, "l") == ["0 wins", "2 wins"] and tab.is_visible("End of reel 10")
+  tab.click("Back to the titles")
+  tab.click("Two players")
+  wait(29s)
+  expect tab.is_visible("A dead heat") and tab.texts(css(".record h3 span")) == ["0 wins", "0 wins"]
+}
+
+test "against the computer, the Hamsa rows by itself and only the player is given advice" {
+  set_time_limit(3m)
+  tab = open_titles()
+  tab.click("The Champion")
+  expect tab.texts(css(".advice kbd")) == ["A"]
+  wait(4250ms)
+  expect tab.texts(css(".nameplate")) == ["Black Naga 5 m out", "White Hamsa 15 m out"]
+}
+
+test "an address with a reel that doesn't exist still starts a race" {
+  set_time_limit(3m)
+  tab = open_titles()
+  for address in ["/?reel=0", "/?reel=10000", "/?reel=lotus"] {
+    tab.visit(address)
+    tab.click("Two players")
+    expect tab.texts(role(:timer)) == ["3"]
+  }
+}
