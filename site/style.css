@@ -81,3 +81,8 @@ kbd {
 .choices { display: flex; gap: 0.5em }
 .choices button { flex: 1 }
 button { font-size: 1em }
+
+.wear {
+  background: radial-gradient(farthest-corner, transparent 62%, rgb(0 0 0 / 45%));
+  pointer-events: none;
+}

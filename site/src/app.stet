@@ -1,28 +1,17 @@
 // The page: a canvas, and the keys that work it.
-import browser
 import ./captions { Captions }
 import ./cards { Cards }
 import ./game
-import ./picture/film { Film }
-import ./picture/screen { Screen }
+import ./projector { Picture, Wear }
 import ./rules/crew { Crew }
 
 view Page() {
   <main class="dark" on.keydown={hear_key(event)}>
-    <canvas role="img" aria-label="The river" on.mount={await project(element)}></canvas>
-    <canvas id="backdrop" hidden></canvas>
+    <Picture/>
     if game.mode != :titles { <Captions/> }
     <Cards/>
+    <Wear/>
   </main>
-}
-
-fn project(canvas: HTMLCanvasElement) {
-  pen = canvas.get_context("2d") else return
-  backdrop = document.element("canvas#backdrop").get_context("2d") else return
-  loop {
-    game.run_until(await Window.next_frame())
-    Film { pen, backdrop }.draw(Screen.measure(), game.screening)
-  }
 }
 
 fn hear_key(event: KeyEvent) {

@@ -35,7 +35,9 @@ fn call(race: Race, crew: Crew) -> (Text, Int)? {
 }
 
 pub view Captions() {
-  for lane in Crew.all { <Lane lane={lane}/> }
+  if game.screening.splice() is none {
+    for lane in Crew.all { <Lane lane={lane}/> }
+  }
   if game.screening.race.ticks_to_start() is some(ticks) {
     <p class="countdown" role="timer">{ticks.ceil_div(second)}</p>
   }

@@ -1,5 +1,5 @@
 // These read pixels from the canvas, to check that the picture shows what happened.
-import test_tabs { BrowserTab, wait }
+import test_tabs { BrowserTab, css, wait }
 import ./playing { begin_race, boat_x, tone_at, has_ring, lower_waterline, row, upper_waterline }
 
 with test_tabs
@@ -71,4 +71,21 @@ test "the hyacinths have all but stopped before the river turns" {
   expect stirring(tab) >= 12
   wait(13_500ms)
   expect stirring(tab) <= 3
+}
+
+// How much the wear hides of the picture at a few points.
+fn wear(tab: BrowserTab) -> List<Int> {
+  List.filled_by(8, i => tab.color_at(css(".wear"), 20.0 * F64(i + 1), 10.0).a)
+}
+
+test "the film flickers, unless someone has asked for less motion" {
+  set_time_limit(3m)
+  tab = begin_race()
+  for is_calm in [false, true] {
+    tab.set_reduced_motion(is_calm)
+    wait(250ms)
+    before = wear(tab)
+    wait(250ms)
+    expect (wear(tab) == before) == is_calm
+  }
 }

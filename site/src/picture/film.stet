@@ -7,24 +7,38 @@ import ./chart
 import ./guides
 import ./hyacinths
 import ./crowd
+import ./fireworks
 import ./floats
-import ./ink { Pen, at, silver }
+import ./ink { Pen, at, ease, fill, silver }
 import ./rings
-import ./screen { Screen }
+import ./screen { Screen, band_height }
 import ./shot { Shot }
 import ./sky
 import ./skyline
 import ./stamps
 import ./water
 
+const margin = 30.0
+
 // The far bank is painted on a spare canvas, the backdrop, so that the water can reflect it.
 pub data Film { pen: Pen, backdrop: Pen }
 
-pub fn Film.draw(self, screen: Screen, screening: Screening) {
+pub fn Film.draw(self, screen: Screen, screening: Screening, splice: F64?) {
   stamps.set_detail(screen.detail)
   screen.prepare(@pen)
   @pen.fill_style = silver(0.04)
   @pen.fill_rect(0, 0, screen.width, screen.height)
+  if splice is some(part) {
+    // The strip slips by one frame, so each boat is seen to be dragged into the other's place.
+    length = screen.height + band_height
+    slip = (1.0 - ease(part)) * (length / 2.0 + 30.0 * (part * 24.0).sin())
+    for y in [slip, slip - length] { at(@pen, 0.0, y, () => @draw_strip(screen, screening)) }
+  } else {
+    @draw_strip(screen, screening)
+  }
+}
+
+fn Film.draw_strip(self, screen: Screen, screening: Screening) {
   for lane in Crew.all {
     shot = Shot(screening, lane, screen.width, screen.frame_height())
     Screen { ..screen, height: shot.sky_height }.prepare(@backdrop)
@@ -33,6 +47,15 @@ pub fn Film.draw(self, screen: Screen, screening: Screening) {
   }
 
   at(@pen, 0.0, screen.height / 2.0, () => draw_band(@pen, screen, screening))
+  for x in [0.0, screen.width - margin] { draw_margin(@pen, x, screen.height) }
+}
+
+// The edge of the film, with its sprocket holes.
+fn draw_margin(pen: Pen, x: F64, height: F64) {
+  fill(pen, silver(0.04), () => pen.rect(x, 0, margin, height))
+  for hole in 0..(height / 48.0).ceil().to_int_clamped(0, 200) {
+    fill(pen, silver(0.62), () => pen.round_rect(x + 7.0, 17.0 + 48.0 * F64(hole), 16, 13, [3.0]))
+  }
 }
 
 fn draw_band(pen: Pen, screen: Screen, screening: Screening) {
@@ -44,6 +67,7 @@ fn draw_band(pen: Pen, screen: Screen, screening: Screening) {
 
 fn draw_bank(pen: Pen, shot: Shot) {
   sky.draw(pen, shot)
+  fireworks.draw(pen, shot)
   skyline.draw(pen, shot)
   crowd.draw(pen, shot)
   floats.draw(pen, shot)

@@ -23,6 +23,7 @@ pub data Shot {
   // The boat's speed, where 1 is top speed.
   pace: F64,
   seconds: F64,
+  seconds_since_finish: F64,
   // The current, from 1 as the race begins to -1 once the river has fully turned.
   flow: F64,
   // How far things have drifted, where 1 is as far as the full current takes them in a second.
@@ -42,6 +43,7 @@ pub fn Shot.new(screening: Screening, lane: Crew, width: F64, height: F64) -> Sh
     position: F64(race.position(crew)) + speed * ticks_ahead(screening),
     pace: if race.scene() is :outward | :homeward { speed.abs() / F64(top_speed) } else { 0.0 },
     seconds: (F64(screening.now()) + screening.fraction()) / F64(second),
+    seconds_since_finish: F64(screening.since_finish) / F64(second),
     flow: F64(race.river.current(screening.now())) / F64(full_current),
     drift: F64(screening.drift) / F64(full_current * second),
     crowd_standing: F64(race.river.crowd_standing(race.now)) / 100.0,

@@ -6,6 +6,7 @@ import ./river { Reel }
 import ./units { second }
 
 const tick_ms = 1000.0 / F64(second)
+const splice_length = 70
 
 pub type Screening {
   pub readonly race: Race,
@@ -38,6 +39,12 @@ pub fn Screening.advance(edit self, ms: F64) {
 // Cuts any countdown or title card that's showing.
 pub fn Screening.skip_to_rowing(edit self) {
   while @race.scene() is :ready | :title_card | :glimpse | :traded { @advance(tick_ms) }
+}
+
+// How far the bad splice has gone through the projector, from 0 to 1, while it's doing so.
+pub fn Screening.splice(self) -> F64? {
+  ticks = @race.now - @race.splices_at()
+  if 0 <= ticks < splice_length { F64(ticks) / F64(splice_length) } else { none }
 }
 
 // The film lingers on the finish for a moment, which also gives a player time to stop tapping.

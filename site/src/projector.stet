@@ -1,0 +1,43 @@
+// The canvases, and the loops that keep them painted.
+import browser
+import ./game
+import ./picture/film { Film }
+import ./picture/screen { Screen }
+import ./picture/wear
+
+pub view Picture() {
+  <canvas id="backdrop" hidden></canvas>
+  <canvas role="img" aria-label="The river" on.mount={await project(element)}></canvas>
+}
+
+pub view Wear() {
+  <canvas class="wear" aria-hidden="true" on.mount={await wear_out(element)}></canvas>
+}
+
+fn project(canvas: HTMLCanvasElement) {
+  pen = canvas.get_context("2d") else return
+  backdrop = document.element("canvas#backdrop").get_context("2d") else return
+  loop {
+    game.run_until(await Window.next_frame())
+    Film { pen, backdrop }.draw(Screen.measure(), game.screening, splice())
+  }
+}
+
+fn wear_out(canvas: HTMLCanvasElement) {
+  pen = canvas.get_context("2d") else return
+  var shown: (Int, Screen)? = none
+  loop {
+    seconds = await Window.next_frame() / 1000.0
+    frame = if wants_calm() { 0 } else { (seconds * wear.frames_a_second).to_int_clamped() }
+    screen = Screen.measure()
+    if shown != (frame, screen) { wear.draw(pen, screen, frame, splice()) }
+    shown = (frame, screen)
+  }
+}
+
+// Someone who has asked for less motion gets a print that neither flickers nor jumps.
+fn wants_calm() -> Bool { Window.matches_media("(prefers-reduced-motion: reduce)") }
+
+fn splice() -> F64? {
+  if wants_calm() { none } else { game.screening.splice() }
+}
