@@ -69,3 +69,7 @@ p {
   text-align: center;
   pointer-events: none;
 }
+
+@media (orientation: portrait) {
+  .countdown { left: 68% }
+}

@@ -16,7 +16,7 @@
 /* A phone that's on its side has no height to spare. */
 @media (max-height: 479px) {
   .billing { width: min(50em, 100% - 16px); gap: 0.4em; padding-block: 1.5em }
-  .billing .lotus { display: none }
+  .billing .lotus, .record br { display: none }
 }
 
 .intertitle {

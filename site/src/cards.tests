@@ -19,7 +19,9 @@ test "a whole race is announced, scored and followed by another" {
 
   // The Naga reaches the first ring at 21.54 s, strikes the second early and ignores the third.
   wait(7290ms)
-  row(tab, "a", [420, 7000])
+  row(tab, "a", [420, 5000])
+  at_the_line = tab.texts(css(".nameplate"))
+  wait(2s)
   expect tab.texts(css("h2")) == ["The Black Naga wins"]
   expect tab.texts(css(".record")) == [
     "Black Naga 1 win Stranded its rival 153 m out. Struck 2 of 3 rings, 1 cleanly, with 0 splashes.",
@@ -27,8 +29,7 @@ test "a whole race is announced, scored and followed by another" {
   ]
   expect [".ring-clean", ".ring-early", "ellipse"].map(ring => tab.count(css(ring))) == [1, 1, 31]
   margin = tab.texts(css(".aside"))[0].replace("by ", "")
-  expect tab.texts(css(".nameplate"))
-    == ["White Hamsa {margin} from home", "Black Naga 0 m from home"]
+  expect at_the_line == ["White Hamsa {margin} from home", "Black Naga 0 m from home"]
 
   // A player who's still tapping doesn't dismiss the result, and Enter does.
   row(tab, "l", [250])

@@ -9,11 +9,13 @@ import ./rules/screening { Screening }
 const longest_stall = 300.0
 
 // Behind the opening titles, the computer races itself.
-pub type Mode = titles | racing
+pub type Mode = titles | racing | paused
 
 pub var mode = Mode.titles
 pub var screening = demonstration()
 pub var wins = Both { naga: 0, hamsa: 0 }
+
+pub live is_under_way = @mode != :titles and @screening.race.outcome() is none
 
 // Who rows the Hamsa, unless it's a second player.
 var rival: Skipper? = none
@@ -48,9 +50,19 @@ fn begin_race(reel: Reel) {
     Screening(reel, if @rival is some(skipper) { [Pilot(:hamsa, skipper, reel)] } else { [] })
 }
 
+pub fn pause() {
+  if @is_under_way { @mode = :paused }
+}
+
+pub fn resume() {
+  if @mode == :paused { @mode = :racing }
+}
+
 pub fn run_until(time: F64) {
   from = @shown_until else time
   @shown_until = max(from, time)
+  if @mode == :paused { return }
+
   was_undecided = @screening.race.outcome() is none
   @screening.advance((time - from).clamp(0.0, longest_stall))
   if @mode == :titles {

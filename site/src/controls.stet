@@ -1,0 +1,63 @@
+// The ways of playing: keys, fingers, and stopping for a while.
+import icons { Icon }
+import widgets/dialog
+import ./game
+import ./rules/crew { Crew }
+
+pub fn hear_key(event: KeyEvent) {
+  if event.repeat or event.ctrl or event.meta or event.alt { return }
+  if event.key == "Escape" {
+    // Otherwise the same press would go on to close the dialog that it opens.
+    event.prevent_default()
+    game.pause()
+  } else if crew_for(event) is some(crew) {
+    event.prevent_default()
+    game.press(crew, event.time_stamp)
+  }
+}
+
+// The key's place counts as well as its letter, since a Khmer keyboard has no A or L.
+fn crew_for(event: KeyEvent) -> Crew? {
+  Crew.all.first_where(crew => event.key.upper_ascii() == crew.key or event.code == "Key{crew.key}")
+}
+
+task pause_when_left {
+  loop {
+    await Window.wait_for(["blur", "visibilitychange"])
+    game.pause()
+  }
+}
+
+// Each player has one side of the screen to tap, and a player who's alone has all of it.
+pub view Pads() {
+  <div class="pads">
+    for crew in Crew.all {
+      if game.screening.is_piloted(crew) { continue }
+      <div class="pad pad-{crew.name}" on.pointerdown={game.press(crew, event.time_stamp)}>
+        <span class="crew-{crew.name}">{crew.key}</span>
+      </div>
+    }
+  </div>
+}
+
+pub view Toolbar() {
+  <div class="tools">
+    if game.is_under_way {
+      <button class="icon" aria-label="Pause" title="Pause (Esc)" on.click={game.pause()}>
+        <Icon name={icons.pause}/>
+      </button>
+    }
+  </div>
+}
+
+pub view Intermission() {
+  <dialog.Dialog class="intermission" aria-label="Intermission" on.close={game.resume()}>
+    <div class="title-card">
+      <h2>"Intermission"</h2>
+      <div class="choices">
+        <button class="primary" autofocus on.click={game.resume()}>"Carry on"</button>
+        <button on.click={game.show_titles()}>"Back to the titles"</button>
+      </div>
+    </div>
+  </dialog.Dialog>
+}

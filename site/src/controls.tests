@@ -1,0 +1,70 @@
+import test_tabs { BrowserTab, css, wait }
+import ./playing { begin_race, open_titles, row }
+
+with test_tabs
+
+fn distances(tab: BrowserTab) -> List<Text> { tab.texts(css(".nameplate")) }
+
+test "a key is known by its letter or by its place" {
+  expect crew_for(KeyEvent { key: "A", code: "KeyQ" }) == :naga
+  expect crew_for(KeyEvent { key: "ល", code: "KeyL" }) == :hamsa
+  expect crew_for(KeyEvent { key: "s", code: "KeyS" }) is none
+}
+
+test "a held key makes one stroke, and a browser's shortcut makes none" {
+  set_time_limit(3m)
+  tab = begin_race()
+  tab.key_down("a")
+  tab.key_repeat("a")
+  tab.press("ctrl+l")
+  expect tab.texts(css(".call")) == ["Even"]
+
+  // The other player isn't blocked meanwhile.
+  tab.press("l")
+  expect tab.texts(css(".call")) == ["Even", "Even"]
+}
+
+test "two fingers row the two boats at once" {
+  set_time_limit(3m)
+  tab = begin_race()
+  tab.finger_down(css(".pads"), 50.0, 250.0, finger: 1)
+  expect tab.count(css(".lane-naga .call")) == 1 and tab.count(css(".lane-hamsa .call")) == 0
+  tab.finger_down(css(".pads"), 350.0, 250.0, finger: 2)
+  tab.finger_up(finger: 1)
+  tab.cancel_touch()
+  expect tab.texts(css(".call")) == ["Even", "Even"]
+}
+
+test "a pause stops the race and its keys, and it carries on from the same place" {
+  set_time_limit(3m)
+  tab = begin_race()
+  row(tab, "a", [250])
+  tab.press("escape")
+  row(tab, "l", [2000])
+  expect tab.is_visible("Carry on")
+  tab.press("escape")
+  expect distances(tab) == ["Black Naga 5 m out", "White Hamsa 3 m out"]
+  row(tab, "l", [500])
+  expect distances(tab) == ["Black Naga 10 m out", "White Hamsa 8 m out"]
+}
+
+test "leaving the tab pauses a race, which can then be given up" {
+  set_time_limit(3m)
+  tab = begin_race()
+  tab.hide()
+  tab.show()
+  tab.click("Back to the titles")
+  tab.press("escape")
+  expect tab.is_visible("When the River Turns") and not tab.is_visible("Carry on")
+}
+
+test "the opening titles fit a phone, whichever way it's held" {
+  set_time_limit(3m)
+  tab = open_titles()
+  for (width, height) in [(360, 640), (740, 340)] {
+    tab.resize(width, height)
+    last = tab.bounding_box("The Champion")
+    expect last.x + last.width < F64(width) and last.y + last.height < F64(height)
+    expect not tab.overflows_horizontally(css(".billing"))
+  }
+}
