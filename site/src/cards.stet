@@ -103,7 +103,7 @@ view Result(race: Race) {
 
 // How one crew did, over a picture of the rhythm that it inherited.
 view Record(crew: Crew, rowed_out: Int, boat: Homeward) {
-  struck = boat.marks.count(mark => mark != :missed)
+  struck = boat.rings_struck()
   clean = boat.marks.count(mark => mark == :clean)
 
   <div class="record">

@@ -3,6 +3,7 @@ import icons { Icon }
 import widgets/dialog
 import ./game
 import ./rules/crew { Crew }
+import ./sound
 
 pub fn hear_key(event: KeyEvent) {
   if event.repeat or event.ctrl or event.meta or event.alt { return }
@@ -47,6 +48,15 @@ pub view Toolbar() {
         <Icon name={icons.pause}/>
       </button>
     }
+    <button
+      class="icon"
+      aria-label="Sound"
+      title="Sound"
+      aria-pressed={sound.is_on}
+      on.click={sound.toggle()}
+    >
+      <Icon name={if sound.is_on { icons.volume_2 } else { icons.volume_x }}/>
+    </button>
   </div>
 }
 

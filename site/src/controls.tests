@@ -68,3 +68,17 @@ test "the opening titles fit a phone, whichever way it's held" {
     expect not tab.overflows_horizontally(css(".billing"))
   }
 }
+
+test "the sound stays off once it's been turned off" {
+  set_time_limit(3m)
+  tab = open_titles()
+  expect tab.attribute("Sound", "aria-pressed") == "true"
+  tab.click("Sound")
+  tab.reload()
+  expect tab.attribute("Sound", "aria-pressed") == "false"
+}
+
+test "nothing that a person does at random breaks the page" {
+  set_time_limit(5m)
+  open_titles().run_random_steps(40)
+}

@@ -45,6 +45,8 @@ pub fn Homeward.next_ring(self) -> Int? { @rings[..@rings.size - @marks.size].la
 // What became of the ring with this index, if the boat has dealt with it.
 pub fn Homeward.mark_of(self, ring: Size) -> Strike? { @marks.get(@rings.size - 1 - ring) }
 
+pub fn Homeward.rings_struck(self) -> Int { @marks.count(mark => mark != :missed) }
+
 pub fn Homeward.is_home(self) -> Bool { @position <= 0 }
 
 // After a splash the paddles are tangled, and pressing again only tangles them afresh.
