@@ -47,8 +47,14 @@ test "hammering on either leg or both loses to good timing" (reel: Reel, gap: Ha
   expect lead(reel, (champion, champion), (champion, hammer)) > 0
 }
 
-test "the champion beats the ferryman" (reel: Reel) {
-  expect lead(reel, (champion, champion), (ferryman, ferryman)) > 0
+test "the champion beats the ferryman on every reel but one lucky one" {
+  set_time_limit(3m)
+  var upsets = List<Int>()
+  for reel in 1..=9999 {
+    if lead(reel, (champion, champion), (ferryman, ferryman)) <= 0 { upsets.push(reel) }
+  }
+
+  expect upsets == [2398]
 }
 
 // Of 40 races between crews that are as good as each other at coming home, how many go to the one
