@@ -40,7 +40,11 @@ pub fn Homeward.inherit(rival: Outward) -> Homeward {
 }
 
 // The only ring that can be struck is the latest of those that are left.
-pub fn Homeward.next_ring(self) -> Int? { @rings[..@rings.size - @marks.size].last() }
+pub fn Homeward.next_ring(self) -> Int? {
+  claim result == @rings.reversed().get(@marks.size)
+
+  @rings[..@rings.size - @marks.size].last()
+}
 
 // What became of the ring with this index, if the boat has dealt with it.
 pub fn Homeward.mark_of(self, ring: Size) -> Strike? { @marks.get(@rings.size - 1 - ring) }

@@ -5,7 +5,7 @@ import ./outward { Outward, run_on_distance }
 import ./units { recovery, top_speed }
 
 // How far short of a ring a crew means to strike, or past it if that's negative. This allows
-// about 40 ms of error either way.
+// 35 ms of error either way.
 pub type Aim = Int where top_speed - heart_radius <= it <= heart_radius
 
 // The fewest ticks that matching a rhythm ever needs between two presses.

@@ -1,7 +1,7 @@
 // One race, from the first countdown to the finish line.
 import ./crew { Both, Crew }
 import ./homeward { Homeward, Strike }
-import ./outward { Outward }
+import ./outward { Outward, run_on_distance }
 import ./river { Reel, River }
 import ./units { second }
 
@@ -28,6 +28,12 @@ pub type Race {
     home.naga.rings == @out.hamsa.rings and home.hamsa.rings == @out.naga.rings
   }
   claim (@home is not none) == (@now >= @river.turns_at + card_length + glimpse_length)
+  // Nobody starts for home on top of a ring.
+  claim every crew: Crew {
+    if @now >= @river.turns_at and @out.of(crew).rings.last() is some(ring) {
+      @out.of(crew).position - ring >= run_on_distance
+    }
+  }
 
 pub fn Race.new(reel: Reel) -> Race {
   Race { river: River(reel), out: Both { naga: Outward(), hamsa: Outward() } }
@@ -60,6 +66,8 @@ pub fn Race.scene(self) -> Scene {
 
 // If both boats cross the line in the same tick, the one that's farther over it wins.
 pub fn Race.outcome(self) -> Outcome? {
+  claim (result is none) == (every crew: Crew { @position(crew) > 0 })
+  claim if result == :dead_heat { @position(:naga) == @position(:hamsa) }
   claim if result is some(:won(crew)) {
     @position(crew) <= 0 and @position(crew) < @position(crew.rival())
   }
