@@ -89,3 +89,34 @@ test "the film flickers, unless someone has asked for less motion" {
     expect (wear(tab) == before) == is_calm
   }
 }
+
+// The average tone along the back of the crowd in the lower lane.
+fn crowd_tone(tab: BrowserTab) -> Int {
+  List.filled_by(40, i => tone_at(tab, 60.0 + 29.0 * F64(i), 545.0)).sum() / 40
+}
+
+test "the crowd is still sitting when the water has slackened, and rises before the turn" {
+  set_time_limit(3m)
+  tab = begin_race(is_full_size: true)
+  sitting = crowd_tone(tab)
+  wait(11_750ms)
+  expect crowd_tone(tab) - sitting < 15
+  wait(1750ms)
+  expect crowd_tone(tab) - sitting > 25
+}
+
+test "a ring that's drawn under the prow is struck cleanly, and goes out" {
+  set_time_limit(3m)
+  tab = begin_race(is_full_size: true)
+  wait(12_730ms)
+  row(tab, "a", [500, 790])
+
+  // That's the turn. The trip home begins 6 s later, 17.9 m from the last ring.
+  wait(7730ms)
+  expect has_ring(tab, upper_waterline, 0.6) and has_ring(tab, upper_waterline, 5.6)
+  wait(60ms)
+  row(tab, "l", [190])
+  expect tab.is_visible("Clean!")
+  expect has_ring(tab, upper_waterline, 3.1)
+  expect tone_at(tab, boat_x + 32.0 * 1.9, upper_waterline + 14.0) < 200
+}
