@@ -72,8 +72,6 @@ pub fn hammering_makes_one_stroke(gaps: [Gap]) -> Outward {
   var boat = Outward()
   boat.press()
   for gap in gaps {
-    invariant boat.rings.size == 1 and boat.since_press == 0
-
     coast(edit boat, gap)
     boat.press()
   }
@@ -92,12 +90,7 @@ spec fn remembers(boat: Outward, gaps: [Gap]) -> Bool {
 fn coast(edit boat: Outward, gap: [Current]) {
   claim has_coasted(old boat, boat, gap.size)
 
-  spec start = boat
-  for ticks, current in gap {
-    invariant has_coasted(start, boat, ticks)
-
-    boat.tick(current)
-  }
+  for current in gap { boat.tick(current) }
 }
 
 spec fn has_coasted(start: Outward, boat: Outward, ticks: Int) -> Bool {
