@@ -1,6 +1,6 @@
 import test_tabs { BrowserTab, css, role, wait }
-import ./rules/crew { Crew }
 import ./playing { begin_race, row }
+import ./rules/crew { Crew }
 
 with test_tabs
 

@@ -1,6 +1,6 @@
 // These read pixels from the canvas, to check that the picture shows what happened.
 import test_tabs { BrowserTab, css, wait }
-import ./playing { begin_race, boat_x, tone_at, has_ring, lower_waterline, row, upper_waterline }
+import ./playing { begin_race, boat_x, has_ring, lower_waterline, row, tone_at, upper_waterline }
 
 with test_tabs
 

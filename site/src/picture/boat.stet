@@ -3,11 +3,11 @@
 import browser
 import /site/src/rules/crew { Crew }
 import /site/src/rules/race { Race }
-import ./paddlers { Pose }
 import ./ink { Pen, at, fill, line, oval, silver, stroke, write }
+import ./paddlers { Pose }
 import ./shot { Shot }
 
-pub const length = 400.0
+const length = 400.0
 
 const hull =
   "M2-58C16-26 46-15 90-14H310C346-15 366-24 370-50H381C386-16 362 4 320 5H92C42 4 8-16 2-58Z"

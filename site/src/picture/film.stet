@@ -4,11 +4,11 @@ import /site/src/rules/crew { Crew }
 import /site/src/rules/screening { Screening }
 import ./boat
 import ./chart
-import ./guides
-import ./hyacinths
 import ./crowd
 import ./fireworks
 import ./floats
+import ./guides
+import ./hyacinths
 import ./ink { Pen, at, ease, fill, silver }
 import ./rings
 import ./screen { Screen, band_height }

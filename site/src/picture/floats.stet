@@ -1,6 +1,6 @@
 // The lantern floats: barges that each carry a great figure picked out in lamps.
 import browser
-import ./ink { Pen, at, glow, mirrored, silver }
+import ./ink { Pen, glow, mirrored, silver }
 import ./shot { Shot }
 import ./stamps { Extent, stamp }
 

@@ -4,7 +4,7 @@ import browser
 import /site/src/rules/homeward { Strike, heart_radius }
 import /site/src/rules/race { Race }
 import /site/src/rules/units { ring_radius }
-import ./ink { Pen, at, fill, line, oval, silver, stroke }
+import ./ink { Pen, at, fill, oval, silver, stroke }
 import ./shot { Shot, units_per_mm }
 
 pub const radius = F64(ring_radius) * units_per_mm
