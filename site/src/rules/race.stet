@@ -2,7 +2,7 @@
 import ./crew { Both, Crew }
 import ./homeward { Homeward, Strike }
 import ./outward { Outward, run_on_distance }
-import ./river { Reel, River }
+import ./river { Current, Reel, River }
 import ./units { second }
 
 pub const countdown = 3 * second
@@ -55,6 +55,8 @@ pub fn Race.ticks_to_start(self) -> Int? {
 pub fn Race.scene(self) -> Scene {
   claim (result == :outward) == (0 <= @now < @river.turns_at)
   claim (result == :title_card) == (0 <= @now - @river.turns_at < card_length)
+  claim (result is :homeward | :finished) == (@now >= @river.turns_at + 6 * second)
+  claim if result is :homeward | :finished { (result == :finished) == (@outcome() is not none) }
 
   if @now < 0 { return :ready }
   if @now < @river.turns_at { return :outward }
@@ -95,7 +97,16 @@ pub fn Race.mark_of(self, lane: Crew, ring: Size) -> Strike? {
 pub fn Race.press(edit self, crew: Crew) {
   claim if old @scene() != :outward { @out == old @out }
   claim if old @scene() != :homeward { @home == old @home }
+  claim @river == old @river and @now == old @now
+
+  // On either leg, the crew's own boat gets the press, once, and its rival's is left alone.
+  claim if old @scene() == :outward { @out.of(crew) == after_stroke(old @out.of(crew)) }
   claim @out.of(crew.rival()) == old @out.of(crew.rival())
+  claim if old @scene() == :homeward and old @home is some(before) {
+    @home is some(home)
+      and home.of(crew) == after_strike(before.of(crew))
+      and home.of(crew.rival()) == before.of(crew.rival())
+  }
 
   match @scene() {
     :outward => @out.of(crew).press()
@@ -105,12 +116,39 @@ pub fn Race.press(edit self, crew: Crew) {
 }
 
 pub fn Race.tick(edit self) {
+  claim @river == old @river
+  claim if old @scene() == :finished { self == old self } else { @now == old @now + 1 }
+
+  // Each boat moves exactly once while it's racing, and otherwise stays as it is.
+  claim every crew: Crew {
+    before = (old @out).of(crew)
+    @out.of(crew)
+      == if old @scene() == :outward {
+        after_tick_out(before, @river.current(old @now), @now == @river.turns_at)
+      } else {
+        before
+      }
+  }
+
+  claim if old @home is some(before) {
+    @home is some(home)
+      and if old @scene() == :homeward {
+        every crew: Crew { home.of(crew) == after_tick_home(before.of(crew)) }
+      } else {
+        home == before
+      }
+  }
+
   // Neither the current nor the splice ever moves a ring.
   claim every crew: Crew { @out.of(crew).rings == (old @out).of(crew).rings }
 
   // At the splice, each boat takes the other's place.
   claim if old @home is none and @home is not none {
     every crew: Crew { @position(crew) == (old self).position(crew.rival()) }
+  }
+
+  claim if old @home is none and @home is some(home) {
+    every crew: Crew { home.of(crew) == Homeward.inherit(@out.of(crew.rival())) }
   }
 
   match @scene() {
@@ -136,4 +174,27 @@ pub fn Race.tick(edit self) {
   if @now == @river.turns_at + card_length + glimpse_length {
     @home = Both { naga: Homeward.inherit(@out.hamsa), hamsa: Homeward.inherit(@out.naga) }
   }
+}
+
+// What one press or one tick makes of a lone boat. The claims above hold a race's boats to these,
+// so whatever is proved of a lone boat's trip is true of it in a race.
+fn after_stroke(take boat: Outward) -> Outward {
+  boat.press()
+  boat
+}
+
+fn after_strike(take boat: Homeward) -> Homeward {
+  boat.press()
+  boat
+}
+
+fn after_tick_out(take boat: Outward, current: Current, is_last: Bool) -> Outward {
+  boat.tick(current)
+  if is_last { boat.run_on() }
+  boat
+}
+
+fn after_tick_home(take boat: Homeward) -> Homeward {
+  boat.tick()
+  boat
 }
