@@ -1,0 +1,57 @@
+// What's true of a whole race, whatever is pressed in it. As in outward_promises.stet, these
+// functions are here to be proved.
+import ./crew { Crew }
+import ./race { Outcome, Race }
+import ./river { Reel }
+
+// All that can happen to a race.
+pub type Step = press(Crew) | tick
+
+// This plays one race with these steps, and another in which each press is the other crew's.
+pub fn swapping_the_presses_swaps_the_result(reel: Reel, steps: [Step]) -> (Race, Race) {
+  claim are_mirrored(result.0, result.1)
+  claim result.1.outcome() == swapped(result.0.outcome())
+
+  var race = Race(reel), mirror = Race(reel)
+  for step in steps {
+    invariant are_mirrored(race, mirror)
+
+    match step {
+      :press(crew) => {
+        race.press(crew)
+        mirror.press(crew.rival())
+      }
+      :tick => {
+        race.tick()
+        mirror.tick()
+      }
+    }
+  }
+
+  (race, mirror)
+}
+
+// When both crews press in the same tick, it doesn't matter whose key is heard first.
+pub fn neither_key_comes_first(race: Race) -> (Race, Race) {
+  claim result.0 == result.1
+
+  var naga_first = race, hamsa_first = race
+  naga_first.press(:naga)
+  naga_first.press(:hamsa)
+  hamsa_first.press(:hamsa)
+  hamsa_first.press(:naga)
+  (naga_first, hamsa_first)
+}
+
+spec fn are_mirrored(race: Race, mirror: Race) -> Bool {
+  race.river == mirror.river
+    and race.now == mirror.now
+    and race.out.naga == mirror.out.hamsa
+    and race.out.hamsa == mirror.out.naga
+    and race.home?.naga == mirror.home?.hamsa
+    and race.home?.hamsa == mirror.home?.naga
+}
+
+spec fn swapped(outcome: Outcome?) -> Outcome? {
+  if outcome is some(:won(crew)) { :won(crew.rival()) } else { outcome }
+}
