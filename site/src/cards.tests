@@ -69,6 +69,25 @@ test "against the computer, the Hamsa rows by itself and only the player is give
   expect tab.texts(css(".nameplate")) == ["Black Naga 5 m out", "White Hamsa 15 m out"]
 }
 
+test "a reel's title card comes at its own moment, whoever is rowing" {
+  set_time_limit(3m)
+  tab = open_titles()
+  for (reel, rival, turn_ms) in [
+    (2, "Two players", 14_810), (2, "The Trickster", 14_810), (1330, "The Ferryman", 22_000),
+  ] {
+    tab.visit("/?reel={reel}")
+    tab.click(rival)
+    wait(3s + Duration.from_ms(turn_ms - 5))
+
+    // A press brings the race up to date, without waiting for a frame.
+    tab.press("a")
+    expect not tab.is_visible("The river turns!")
+    wait(10ms)
+    tab.press("a")
+    expect tab.is_visible("The river turns!")
+  }
+}
+
 test "an address with a reel that doesn't exist still starts a race" {
   set_time_limit(3m)
   tab = open_titles()

@@ -2,10 +2,34 @@
 // functions are here to be proved.
 import ./crew { Crew }
 import ./race { Outcome, Race }
-import ./river { Reel }
+import ./river { Reel, River }
+import ./units { second }
 
 // All that can happen to a race.
 pub type Step = press(Crew) | tick
+
+// The reel alone settles when the title card comes. Nothing that the crews do can move it.
+pub fn only_the_reel_times_the_turn(reel: Reel, steps: [Step]) -> Race {
+  spec turns_at = River(reel).turns_at
+  spec since_drum = steps.count(step => step == :tick) - 3 * second
+  claim 14 * second <= turns_at <= 22 * second
+  claim (result.scene() == :title_card) == (turns_at <= since_drum < turns_at + 2 * second)
+
+  var race = Race(reel)
+  for at, step in steps {
+    spec elapsed = steps[..at].count(done => done == :tick) - 3 * second
+
+    invariant race.river == River(reel)
+    invariant if race.scene() == :finished { race.now <= elapsed } else { race.now == elapsed }
+
+    match step {
+      :press(crew) => race.press(crew)
+      :tick => race.tick()
+    }
+  }
+
+  race
+}
 
 // This plays one race with these steps, and another in which each press is the other crew's.
 pub fn swapping_the_presses_swaps_the_result(reel: Reel, steps: [Step]) -> (Race, Race) {

@@ -1,5 +1,12 @@
-test "a reel always turns at the same moment" (reel: Reel) {
-  expect River(reel).turns_at == River(reel).turns_at
+// People share reels by their addresses, so these moments have to outlast any change to the code or
+// to its random numbers.
+test "a reel always turns at the same moment" {
+  reels: List<Reel> = [1, 2, 9, 10, 333, 1330, 9999]
+  expect reels.map(reel => River(reel).turns_at) == [1963, 1481, 1402, 2164, 1400, 2200, 1885]
+
+  var checksum = 0
+  for reel in 1..=9999 { checksum += reel * River(reel).turns_at }
+  expect checksum == 89_989_085_591
 }
 
 test "the reels turn in every second from the 14th to the 22nd" {
