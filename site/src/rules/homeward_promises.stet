@@ -6,7 +6,7 @@ import ./units { recovery, top_speed }
 
 // How far short of a ring a crew means to strike, or past it if that's negative. This allows
 // 35 ms of error either way.
-pub type Aim = Int where top_speed - heart_radius <= it <= heart_radius
+pub type Aim = Int where -350 <= it <= 450
 
 // The fewest ticks that matching a rhythm ever needs between two presses.
 const quickest_press = 13
