@@ -1,8 +1,8 @@
 // A race as it's shown: this turns the browser's milliseconds into ticks, and lets the pilots row.
 import ./crew { Crew }
 import ./pilot { Pilot }
-import ./race { Race }
-import ./river { Reel }
+import ./race { Race, countdown }
+import ./river { Reel, River }
 import ./units { second }
 
 const tick_ms = 1000.0 / F64(second)
@@ -17,8 +17,23 @@ pub type Screening {
   pilots: List<Pilot>,
   spare_ms: F64 = 0.0,
 }
+  claim @race.now >= -countdown
+  // All through a race, the water goes by the race's own clock. Things drift with the current and
+  // nothing else, so they slow just when it does.
+  claim if @race.scene() != :finished {
+    @since_finish == 0 and @drift == carried(@race.river, @race.now)
+  }
+
+// The sum of the current over every tick of the film before this one.
+spec fn carried(river: River, now: Int) -> Int {
+  decreases max(now + countdown, 0)
+
+  if now <= -countdown { 0 } else { carried(river, now - 1) + river.current(now - 1) }
+}
 
 pub fn Screening.new(reel: Reel, take pilots: List<Pilot>) -> Screening {
+  claim result.race == Race(reel)
+
   Screening { race: Race(reel), pilots }
 }
 
@@ -26,13 +41,25 @@ pub fn Screening.advance(edit self, ms: F64) {
   @spare_ms += ms
   while @spare_ms >= tick_ms {
     @spare_ms -= tick_ms
-    if @race.scene() == :finished { @since_finish += 1 }
-    @drift += @race.river.current(@now())
-    for edit pilot in @pilots {
-      if pilot.presses(@race) { @race.press(pilot.crew) }
-    }
+    @tick()
+  }
+}
 
-    @race.tick()
+fn Screening.tick(edit self) {
+  claim @now() == old @now() + 1 and @race.river == old @race.river
+
+  let_pilots_row(edit @pilots, edit @race)
+  if @race.scene() == :finished { @since_finish += 1 }
+  @drift += @race.river.current(@now())
+  @race.tick()
+}
+
+fn let_pilots_row(edit pilots: [Pilot], edit race: Race) {
+  claim race.now == old race.now and race.river == old race.river
+  claim race.scene() == old race.scene()
+
+  for edit pilot in pilots {
+    if pilot.presses(race) { race.press(pilot.crew) }
   }
 }
 

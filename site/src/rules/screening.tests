@@ -17,3 +17,35 @@ test "a person can't work a pilot's key" {
   expect screening.race.out.hamsa.rings == [2000]
   expect screening.race.out.naga.rings == [2800]
 }
+
+type GapTicks = Int where 0 <= it <= 150
+
+test "a screening gives two players just the race that they pressed for" (
+  reel: Reel,
+  presses: List<(Crew, GapTicks)>,
+) {
+  var screening = Screening(reel, []), race = Race(reel)
+  while race.outcome() is none {
+    for (crew, gap) in presses + [(Crew.naga, GapTicks(50))] {
+      screening.press(crew)
+      race.press(crew)
+      screening.advance(10.0 * F64(gap))
+      for _ in 0..gap { race.tick() }
+      expect screening.race == race
+    }
+  }
+}
+
+test "things drift less in each of the five seconds before the turn, and then drift back" {
+  var screening = Screening(333, []), drifted = List<Int>()
+
+  // This reel turns 14 s after the drum, and these are its 9th to 16th seconds.
+  screening.advance(3000.0 + 8000.0)
+  for _ in 0..8 {
+    before = screening.drift
+    screening.advance(1000.0)
+    drifted.push(screening.drift - before)
+  }
+
+  expect drifted == [2000, 1754, 1354, 954, 554, 154, -150, -550]
+}
