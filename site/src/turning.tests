@@ -1,0 +1,110 @@
+// These read pixels from the canvas, to check that the turn shows in the water first. On reel 9 the
+// current slackens from 9.02 s, and the crowd sits until 12.02 s. Nobody rows, so the lanes'
+// cameras drift with the current too.
+import test_tabs { BrowserTab, wait }
+import ./playing { begin_race, tone_at }
+
+with test_tabs
+
+// The first x from this one on where the picture is brighter than a tone.
+fn next_bright(tab: BrowserTab, from: Int, y: F64, tone: Int) -> Int {
+  for x in from..1250 by 2 {
+    if tone_at(tab, F64(x), y) > tone { return x }
+  }
+
+  panic("nothing is that bright to the right of {from}")
+}
+
+// Checks how many pixels something went in each second from 8 s to 14 s.
+fn expect_slowing(travel: [Int]) {
+  expect travel[0] >= 80
+  for second, percent in [100, 88, 68, 48, 28, 8] {
+    expect (travel[second] - travel[0] * percent / 100).abs() <= 4
+  }
+}
+
+// A lantern floats in each row of hyacinths, and its flame is easier to follow than they are.
+data Lantern { x: Int, y: F64, travel: List<Int> = [] }
+
+test "both rows of hyacinths in both lanes slow with the current, by half before the crowd rises" {
+  set_time_limit(3m)
+  tab = begin_race(is_full_size: true)
+  wait(8s)
+  var lanterns =
+    [205.0, 325.0, 589.0, 709.0].map(y => Lantern { x: next_bright(tab, 200, y, 240), y })
+  for _ in 0..6 {
+    wait(1s)
+    for edit lantern in lanterns {
+      x = next_bright(tab, lantern.x, lantern.y, 240)
+      lantern.travel.push(x - lantern.x)
+      lantern.x = x
+    }
+  }
+
+  for lantern in lanterns { expect_slowing(lantern.travel) }
+}
+
+fn flower_in_close_up(tab: BrowserTab) -> Int { next_bright(tab, 1126, 352.0, 215) }
+
+test "the hyacinths in the close-up slow in the same way" {
+  set_time_limit(3m)
+  tab = begin_race(is_full_size: true)
+  wait(8s)
+  var travel = List<Int>()
+  for _ in 0..6 {
+    before = flower_in_close_up(tab)
+    wait(1s)
+
+    // As one leaves the iris, the next comes in 104 pixels behind it.
+    travel.push((flower_in_close_up(tab) - before).floor_mod(104))
+  }
+
+  expect_slowing(travel)
+}
+
+// The tones at a grid of points in the upper lane's open water, column by column.
+fn patch(tab: BrowserTab, top: F64, rows: Int, step: F64) -> List<List<Int>> {
+  List.filled_by(24, column => {
+    List.filled_by(rows, row => tone_at(tab, 140.0 + 21.0 * F64(column), top + step * F64(row)))
+  })
+}
+
+fn differences(tones: [Int], others: [Int]) -> List<Int> {
+  List.filled_by(min(tones.size, others.size), i => (tones[i] - others[i]).abs())
+}
+
+data Surface {
+  // The contrast between the light and the dark parts of the bank's reflection.
+  clarity: Int,
+  // How much that reflection changes from one frame to the next, for its contrast.
+  shaking: Int,
+  // How sharply the ripples stand out near the camera, where there's little reflection.
+  ripples: Int,
+}
+
+// This watches for a quarter of a second.
+fn watch_surface(tab: BrowserTab) -> Surface {
+  before = patch(tab, 224.0, 6, 3.0)
+  wait(250ms)
+  reflection = patch(tab, 224.0, 6, 3.0)
+  tones = reflection.map(column => column.sum() / column.size).sorted()
+  clarity = tones[tones.size - 1] - tones[0]
+  change = List.filled_by(before.size, i => differences(before[i], reflection[i]).sum()).sum()
+  ripples = patch(tab, 284.0, 20, 1.0).sum(column => differences(column, column[1..]).max() else 0)
+  Surface { clarity, shaking: change / clarity, ripples }
+}
+
+test "the water is calming before the crowd rises, and is glassy by the turn" {
+  set_time_limit(3m)
+  tab = begin_race(is_full_size: true)
+  wait(8750ms)
+  choppy = watch_surface(tab)
+  wait(2750ms)
+  calming = watch_surface(tab)
+  wait(1750ms)
+  glassy = watch_surface(tab)
+
+  expect glassy.clarity > calming.clarity > choppy.clarity * 3 / 2
+  expect glassy.shaking < calming.shaking < choppy.shaking * 7 / 8
+  expect glassy.ripples < calming.ripples < choppy.ripples * 3 / 4
+}
