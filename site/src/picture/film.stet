@@ -11,14 +11,12 @@ import ./guides
 import ./hyacinths
 import ./ink { Pen, at, ease, fill, silver }
 import ./rings
-import ./screen { Screen, band_height }
+import ./screen { Screen, band_height, margin }
 import ./shot { Shot }
 import ./sky
 import ./skyline
 import ./stamps
 import ./water
-
-const margin = 30.0
 
 // The far bank is painted on a spare canvas, the backdrop, so that the water can reflect it.
 pub data Film { pen: Pen, backdrop: Pen }

@@ -6,6 +6,9 @@ import ./ink { Pen }
 
 pub const band_height = 48.0
 
+// The film's edges, with their sprocket holes, hide this much of each side.
+pub const margin = 30.0
+
 const least_width = 820.0
 const least_height = 720.0
 
@@ -17,9 +20,13 @@ pub data Screen { width: F64, height: F64, detail: F64 }
 
 pub fn Screen.measure() -> Screen {
   (across, down) = Window.size()
+  Screen.fit(across, down, window.device_pixel_ratio)
+}
+
+pub fn Screen.fit(across: Int, down: Int, pixel_ratio: F64) -> Screen {
   (width, height) = (F64(max(across, 1)), F64(max(down, 1)))
   scale = min(width / least_width, height / least_height)
-  detail = min(scale * window.device_pixel_ratio, most_detail)
+  detail = min(scale * pixel_ratio, most_detail)
   Screen { width: width / scale, height: height / scale, detail }
 }
 
