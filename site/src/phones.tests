@@ -1,0 +1,85 @@
+// These play by touch on small screens, which lay the picture out differently.
+import test_tabs { BoundingBox, BrowserTab, css, open_blank_tab, wait }
+import ./playing { tone_at }
+import ./rules/crew { Crew }
+
+with test_tabs
+
+// Where the boats' strokes land on each device, and how long a meter is, worked out by hand.
+table Device | width: Int | height: Int | ratio: F64 | meter: F64 | boat_x: F64 | upper: F64
+    | lower: F64 {
+  upright  | 360 | 640 | 3.0 | 14.05 | 166.8 | 262.1 | 592.6
+  sideways | 740 | 340 | 2.0 | 15.11 | 399.6 | 134.4 | 315.7
+  unfolded | 600 | 620 | 3.0 | 23.41 | 278.0 | 247.7 | 575.3
+}
+
+data Phone { device: Device, tab: BrowserTab }
+
+// Returns as the first countdown of reel 9 ends.
+fn Phone.new(device: Device) -> Phone {
+  tab = open_blank_tab()
+  tab.add_touch_screen()
+  tab.resize(device.width, device.height, pixel_ratio: device.ratio)
+  tab.set_frame_rate(4)
+  tab.visit("/?reel=9")
+  tab.tap("Two players")
+  wait(3s)
+  Phone { device, tab }
+}
+
+fn Phone.tap(self, crew: Crew, then: Duration) {
+  @tab.tap(css(".pad-{crew.name}"))
+  wait(then)
+}
+
+fn Phone.waterline(self, lane: Crew) -> F64 {
+  if lane == :naga { @device.upper } else { @device.lower }
+}
+
+// Whether a ring's heart is painted this far to the left of the boat, to within 0.2 m, with no
+// caption or control over the ring.
+fn Phone.shows_ring(self, lane: Crew, meters: F64) -> Bool {
+  meter = @device.meter
+  (x, y) = (@device.boat_x - meters * meter, @waterline(lane))
+  is_bright = [-0.6, -0.25, 0.25, 0.6].map(off => tone_at(@tab, x + off * meter, y) > 200)
+  ring = BoundingBox { x: x - 1.1 * meter, y: y - meter / 2.0, width: 2.2 * meter, height: meter }
+  covers = @tab.bounding_boxes(css("p, button, .pad span, .title-card"))
+  is_bright == [false, true, true, false] and not covers.any(cover => cover.overlaps(ring))
+}
+
+fn Phone.rings_among(self, lane: Crew, places: [F64]) -> List<F64> {
+  places.filter(meters => @shows_ring(lane, meters))
+}
+
+fn Phone.call(self, lane: Crew) -> List<Text> { @tab.texts(css(".lane-{lane.name} .call")) }
+
+test "on a phone, rings lie where they were made, are seen coming, and are struck at the prow" {
+  set_time_limit(5m)
+  phone = Phone(each(Device.upright, Device.sideways, Device.unfolded))
+
+  // The Hamsa strokes at 13.29 s, and the Naga at 13.54 s. Both then make 10 m a second.
+  wait(13_290ms)
+  phone.tap(:hamsa, 250ms)
+  phone.tap(:naga, 460ms)
+  expect phone.rings_among(:naga, [4.1, 4.6, 5.1, 7.1]) == [4.6]
+  expect phone.rings_among(:hamsa, [4.6, 6.6, 7.1, 7.6]) == [7.1]
+
+  // The Naga strokes again 20 ms before the turn. That ring is in view during the countdown.
+  phone.tap(:naga, 4s)
+  expect phone.tab.count(css(".advice")) == 2 and phone.shows_ring(:naga, 10.2)
+
+  // The trip home begins at 20.02 s. At 20.75 s, the lower lane's first ring is a second away.
+  wait(2750ms)
+  expect phone.shows_ring(:hamsa, 10.0) and phone.shows_ring(:naga, 2.9)
+  wait(290ms)
+  phone.tap(:hamsa, 210ms)
+
+  // The word for one strike doesn't hide the next ring.
+  expect phone.call(:naga) == ["Clean!"] and phone.shows_ring(:naga, 2.5)
+  wait(250ms)
+  for lane in Crew.all {
+    expect phone.shows_ring(lane, 0.0)
+    phone.tap(lane.rival(), 250ms)
+    expect phone.call(lane) == ["Clean!"]
+  }
+}
