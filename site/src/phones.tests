@@ -5,12 +5,12 @@ import ./rules/crew { Crew }
 
 with test_tabs
 
-// Where the boats' strokes land on each device, and how long a meter is, worked out by hand.
-table Device | width: Int | height: Int | ratio: F64 | meter: F64 | boat_x: F64 | upper: F64
-    | lower: F64 {
-  upright  | 360 | 640 | 3.0 | 14.05 | 166.8 | 262.1 | 592.6
-  sideways | 740 | 340 | 2.0 | 15.11 | 399.6 | 134.4 | 315.7
-  unfolded | 600 | 620 | 3.0 | 23.41 | 278.0 | 247.7 | 575.3
+// A device's size and pixel ratio. Then, worked out by hand, how long a meter is there, and where
+// the strokes land in each lane.
+table Device | size: (Int, Int) | ratio: F64 | meter: F64 | boat_x: F64 | waterlines: (F64, F64) {
+  upright    | (360, 640)       | 3.0        | 14.05      | 166.8       | (262.1, 592.6)
+  sideways   | (740, 340)       | 2.0        | 15.11      | 399.6       | (134.4, 315.7)
+  unfolded   | (600, 620)       | 3.0        | 23.41      | 278.0       | (247.7, 575.3)
 }
 
 data Phone { device: Device, tab: BrowserTab }
@@ -19,7 +19,7 @@ data Phone { device: Device, tab: BrowserTab }
 fn Phone.new(device: Device) -> Phone {
   tab = open_blank_tab()
   tab.add_touch_screen()
-  tab.resize(device.width, device.height, pixel_ratio: device.ratio)
+  tab.resize(device.size.0, device.size.1, pixel_ratio: device.ratio)
   tab.set_frame_rate(4)
   tab.visit("/?reel=9")
   tab.tap("Two players")
@@ -33,7 +33,7 @@ fn Phone.tap(self, crew: Crew, then: Duration) {
 }
 
 fn Phone.waterline(self, lane: Crew) -> F64 {
-  if lane == :naga { @device.upper } else { @device.lower }
+  if lane == :naga { @device.waterlines.0 } else { @device.waterlines.1 }
 }
 
 // Whether a ring's heart is painted this far to the left of the boat, to within 0.2 m, with no
@@ -49,6 +49,14 @@ fn Phone.shows_ring(self, lane: Crew, meters: F64) -> Bool {
 
 fn Phone.rings_among(self, lane: Crew, places: [F64]) -> List<F64> {
   places.filter(meters => @shows_ring(lane, meters))
+}
+
+// Whether the plumb line hangs over the spot where strikes land in the upper lane, with open water
+// and then the Hamsa's white neck just behind it.
+fn Phone.shows_prow(self) -> Bool {
+  (x, y) = (@device.boat_x, @waterline(:naga) - 1.7 * @device.meter)
+  [0.0, 0.3, 0.78].map(off => tone_at(@tab, x + off * @device.meter, y) > 200)
+    == [true, false, true]
 }
 
 fn Phone.call(self, lane: Crew) -> List<Text> { @tab.texts(css(".lane-{lane.name} .call")) }
@@ -67,6 +75,7 @@ test "on a phone, rings lie where they were made, are seen coming, and are struc
   // The Naga strokes again 20 ms before the turn. That ring is in view during the countdown.
   phone.tap(:naga, 4s)
   expect phone.tab.count(css(".advice")) == 2 and phone.shows_ring(:naga, 10.2)
+  expect phone.shows_prow()
 
   // The trip home begins at 20.02 s. At 20.75 s, the lower lane's first ring is a second away.
   wait(2750ms)
