@@ -90,6 +90,17 @@ test "the film flickers, unless someone has asked for less motion" {
   }
 }
 
+test "the film jumps at the splice, unless someone has asked for less motion" {
+  set_time_limit(3m)
+  is_calm = each(false, true)
+  tab = begin_race()
+  tab.set_reduced_motion(is_calm)
+  wait(17_250ms)
+
+  // A strip that hasn't slipped still has its black band across the middle of the window.
+  expect [100.0, 200.0, 300.0].all(x => tone_at(tab, x, 180.0) < 15) == is_calm
+}
+
 // The average tone along the back of the crowd in the lower lane.
 fn crowd_tone(tab: BrowserTab) -> Int {
   List.filled_by(40, i => tone_at(tab, 60.0 + 29.0 * F64(i), 545.0)).sum() / 40
