@@ -54,7 +54,6 @@ fn wait_until(edit race: Race, time: Int) {
   claim race.now == time and has_waited(old race, race)
 
   while race.now < time {
-    invariant old race.now <= race.now <= time and has_waited(old race, race)
     decreases time - race.now
 
     race.tick()
@@ -115,9 +114,7 @@ fn press_going_out(edit race: Race, crew: Crew, times: Size, edit idle: Int) {
   claim if old is_clashing(race, crew, idle) { is_clashing(race, crew, idle) }
 
   for done in 0..times {
-    invariant is_only_pressed(old race, race, crew)
     invariant idle == if done > 0 { 0 } else { old idle }
-    invariant if old is_clashing(race, crew, idle) { is_clashing(race, crew, idle) }
 
     race.press(crew)
     idle = 0

@@ -19,6 +19,7 @@ pub fn only_the_reel_times_the_turn(reel: Reel, steps: [Step]) -> Race {
   for at, step in steps {
     spec elapsed = steps[..at].count(done => done == :tick) - 3 * second
 
+    // No step changes the river, and the clock counts every tick until the finish.
     invariant race.river == River(reel)
     invariant if race.scene() == :finished { race.now <= elapsed } else { race.now == elapsed }
 
