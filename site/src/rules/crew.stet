@@ -20,3 +20,9 @@ pub fn Both.of(self, crew: Crew) -> edit T {
     :hamsa => @hamsa
   }
 }
+
+// The race and its claims both pick boats in this way, so a slip here would fool them alike.
+pub proof fn each_crew_has_its_own(both: Both<Int>) {
+  claim both.of(:naga) == both.naga and both.of(:hamsa) == both.hamsa
+  claim every crew: Crew { crew.rival() != crew }
+}
