@@ -19,18 +19,22 @@ Each race has a reel number, which seeds its turn. An address that ends in `?ree
 
 ## The rules that it keeps
 
-The proofs are about site/src/rules, which knows nothing of the page. They assume that no counter overflows. Everything about the keys, the clock and the picture is only tested.
+The proofs are about site/src/rules, which knows nothing of the page, and about the sums that place a ring in the frame. They assume that no counter overflows and that memory doesn't run out. The keys, the browser's clock and all of the painting are only tested.
 
 | Rule | Proved | Only tested |
 |-|-|-|
-| Rings sit exactly where they were made | A stroke adds one ring, at the boat's position. Neither the passing of time nor the splice moves it. | They're drawn there, which tests read back from the canvas. |
+| Rings sit exactly where they were made | A stroke adds one ring, at the boat's position. Neither the passing of time nor the splice moves it. Its place in the frame is to scale with its distance from the camera, in a window of any shape. | The camera follows the boat, and rings are painted in those places, at 1280 by 720 and on three phone screens. |
 | The boats trade places | Each starts home from just where its rival was, with its rival's rings, and can only strike them in reverse order. | They're shown in each other's lanes, with the right distances. |
+| The crews are treated alike | On either leg, a press reaches its own boat once and leaves the rival's alone, and a tick moves each boat once, just as they would a lone boat. Swapping the crews' presses swaps the result. Within a tick, it doesn't matter whose key comes first. | Each key and each side of the screen presses for the right crew, and the clock gives the same race at any frame rate. |
 | Even strokes travel farthest | Even strokes hold top speed, and no way of pressing beats it. In a run without clashes, one uneven stroke falls short. | The percentages above. Between computer crews, a stutter is a fair gamble against a shaky rival and a poor one against a sure rival. |
-| Any rhythm can be matched | Whatever the rival did, a crew that presses as it reaches each ring, up to 35 ms off, strikes them all cleanly and comes home at top speed. It never needs two presses within 0.13 s, and the first ring is at least 10 m off. | A ring that's drawn under the prow is struck cleanly. |
-| The turn shows in the water first | The current is slackening 4 s before the title card, has lost half its speed before anyone stands, and never picks up again. | A reel always turns at the same moment. The hyacinths are seen to stop, and the crowd to rise. |
-| Hammering loses to good timing | A crew that never leaves 0.3 s between presses makes just one stroke going out. Coming home, it strikes no ring, and makes at most a third of top speed. | It loses whole races to the computer's crews, whether it hammers on one leg or both. |
-| The first boat home wins | There's a result as soon as a boat is on or over the line, and the winner is ahead of the other. | The result's figures, and the tally of wins. |
+| Any rhythm can be matched | Whatever the rival did, a crew that presses as it reaches each ring, up to 35 ms off, strikes them all cleanly and comes home at top speed. It never needs two presses within 0.13 s. The first ring is at least 10 m off, which is a second at top speed, and in a window of any shape a ring's heart is inside the frame for the last 10 m. | A ring that's drawn under the prow is struck cleanly. On the three phones, a first ring is painted a second ahead, and no caption or control covers the rings that the test looks at. |
+| The turn is seeded | It comes 14 to 22 s after the drum. The reel alone settles when, and no pressing can move it. | All 9,999 reels keep their moments, by a checksum. On two of them, the page shows the card to within 5 ms. |
+| The turn shows in the water first | The current is slackening 4 s before the title card, has lost half its speed before anyone stands, and never picks up again. Until the finish, the distance that things have drifted is the sum of that current. | On reel 9, at 1280 by 720 with nobody rowing, the hyacinths in both lanes and the close-up slow with the current. The ripples fade and the reflection steadies and clears before the crowd rises. |
+| Hammering loses to good timing | On any reel, a crew that hammers all through either leg loses the race to good timing by at least 90 m, whatever it does on the other leg. No way of pressing at all beats good timing that starts on the drum. Hammering makes just one stroke going out. From the first moment of the trip home, it strikes no ring, and makes at most a third of top speed. | Hammering at a fixed gap of up to 0.33 s loses to computer crews, whose timing is imperfect. |
+| The first boat home wins | There's a result as soon as a boat is on or over the line, and the winner is ahead of the other. Nothing changes the race after that. | The result's figures, and the tally of wins. |
 | Everything reads without sound | Nothing. | Each kind of press, and a missed ring, is answered with a word. |
+
+*Hammering* there is any pressing, regular or not, that never leaves the key for 0.3 s. *Good timing* is a first stroke within a second of the drum, then gaps of 0.45 to 0.8 s that each differ from the last by at most 0.05 s, and then one press for each ring, up to 35 ms off. Hammering for only part of a leg isn't proved to lose. A clash between two even strokes costs nothing, as long as the key then rests for 0.3 s.
 
 Nothing checks how the drums and the gong sound. The balance was tuned on computer crews, and not on people.
 
@@ -39,8 +43,8 @@ Nothing checks how the drums and the gong sound. The balance was tuned on comput
 
 ## The code
 
-- site/src/rules has the race, in whole ticks and millimeters. The two files named `…_promises.stet` have the claims about whole trips.
-- site/src/picture draws a race on a canvas, beginning at film.stet. There are no image or sound files.
+- site/src/rules has the race, in whole ticks and millimeters. The files named `…_promises.stet` have the claims about whole trips and whole races.
+- site/src/picture draws a race on a canvas, beginning at film.stet, and its claims are in layout_promises.stet. There are no image or sound files.
 - site/src has the page. Its state is in game.stet, and app.stet stacks its layers.
 
 It uses Stet's look, icons and dialog. It leaves widgets/shortcuts, since a paddle's key isn't a command: it needs the press's own time, must ignore repeats, and goes by its place on a Khmer keyboard. It leaves extra/data_table, since the result is a title card with a paragraph for each crew, and has nothing to sort or filter.
