@@ -34,3 +34,13 @@ test "a rival whose timing is as good gets a dead heat, or beats a late start" {
   home = if delay == 0 { steady_home } else { steady(140, 1400) }
   expect hammering_loses_to_good_timing(333, :naga, timing, steady_out, home).outcome() == outcome
 }
+
+test "hammering in bursts, with a breath between them, loses to good timing" {
+  // That's six presses in half a second, and then a rest of 0.3 s.
+  presses =
+    List.filled_by(1400, tick => Size(if tick % 80 <= 50 and tick % 10 == 0 { 1 } else { 0 }))
+  bursts = Manner { presses, is_hammering: false }
+  timing = Timing { delay: 0, gaps: List.filled(50, 60), aims: [] }
+  race = hammering_loses_to_good_timing(333, :naga, timing, bursts, steady_home)
+  expect race.outcome() == :won(:naga)
+}
