@@ -17,10 +17,13 @@ pub type Timing { delay: Int, gaps: List<Int>, aims: List<Aim> }
   claim every i in 1..@gaps.size { -5 <= @gaps[i] - @gaps[i - 1] <= 5 }
 
 // Any way at all of rowing one leg, as how many times the key is pressed in each tick.
-pub data Manner { presses: List<Size>, is_hammering: Bool }
+pub data Manner { presses: List<Size>, is_hammering: Bool, flurry: Flurry? = none }
 
 // A crew that's hammering never leaves its key for 0.3 s.
 const longest_idle = 29
+
+// The least that can be called hammering: the ticks of two presses that are under 0.3 s apart.
+pub data Flurry { first: Size, last: Size } where first <= last <= first + longest_idle
 
 pub fn hammering_loses_to_good_timing(
   reel: Reel,
@@ -32,6 +35,15 @@ pub fn hammering_loses_to_good_timing(
   claim terminates
   claim if rival_out.is_hammering or rival_home.is_hammering {
     result.outcome() == :won(crew) and result.position(crew.rival()) >= 90 * meter
+  }
+
+  // One flurry is enough to lose, anywhere on either leg, however well the rest is rowed.
+  claim if timing.delay == 0 and rival_out.has_flurried_by(result.river.turns_at) {
+    result.outcome() == :won(crew)
+  }
+
+  claim if timing.delay == 0 and rival_home.has_flurried_by(result.now - result.heads_home_at()) {
+    result.outcome() == :won(crew)
   }
 
   // Nor is there any other trick that beats good timing which starts on the drum.
@@ -71,14 +83,24 @@ spec fn has_not_left_for_home(race: Race) -> Bool {
 }
 
 fn Manner.presses_at(self, tick: Int, idle: Int) -> Size {
-  max(@presses.get(tick) else 0, if @is_hammering and idle >= longest_idle { 1 } else { 0 })
+  var least = Size(0)
+  if @flurry?.first == tick { least += 1 }
+  if @flurry?.last == tick { least += 1 }
+  if @is_hammering and idle >= longest_idle { least = max(least, 1) }
+  max(@presses.get(tick) else 0, least)
+}
+
+spec fn Manner.has_flurried_by(self, tick: Int) -> Bool {
+  @flurry is some(flurry) and flurry.last < tick
 }
 
 fn row_out(edit race: Race, crew: Crew, timing: Timing, rival: Manner) {
   proved require race.now == 0 and race.out.naga == Outward() and race.out.hamsa == Outward()
   claim race.now == race.river.turns_at
   claim rowed(race, crew) >= top_speed * (race.now - timing.delay)
+  claim are_far_apart(race.out.of(crew).rings)
   claim rowed(race, crew.rival()) <= top_speed * race.now
+  claim if rival.has_flurried_by(race.now) { rowed(race, crew.rival()) < top_speed * race.now }
   claim if rival.is_hammering {
     rowed(race, crew.rival()) <= full_current * race.now + 10 * meter
   }
@@ -90,7 +112,16 @@ fn row_out(edit race: Race, crew: Crew, timing: Timing, rival: Manner) {
     invariant keeps_time(race.out.of(crew), timing, strokes, due - race.now)
     invariant if strokes == 0 { due == timing.delay }
     invariant rowed(race, crew) >= top_speed * (race.now - timing.delay)
+    invariant are_far_apart(race.out.of(crew).rings)
     invariant rowed(race, crew.rival()) <= top_speed * race.now
+    invariant if rival.flurry is some(flurry) and flurry.first < race.now {
+      race.out.of(crew.rival()).since_press <= race.now - flurry.first
+    }
+
+    invariant if rival.has_flurried_by(race.now) {
+      rowed(race, crew.rival()) < top_speed * race.now
+    }
+
     invariant if rival.is_hammering { is_clashing(race, crew.rival(), idle) }
     decreases race.river.turns_at - race.now
 
@@ -112,13 +143,27 @@ fn press_going_out(edit race: Race, crew: Crew, times: Size, edit idle: Int) {
   claim is_only_pressed(old race, race, crew)
   claim idle == if times > 0 { 0 } else { old idle }
   claim if old is_clashing(race, crew, idle) { is_clashing(race, crew, idle) }
+  claim pays_going_out(old race.out.of(crew), race.out.of(crew), times)
 
   for done in 0..times {
+    invariant pays_going_out(old race.out.of(crew), race.out.of(crew), done)
     invariant idle == if done > 0 { 0 } else { old idle }
 
     race.press(crew)
     idle = 0
   }
+}
+
+// Whether these presses, all in one tick, have slowed the boat if any of them came too soon.
+spec fn pays_going_out(start: Outward, boat: Outward, presses: Int) -> Bool {
+  if presses == 0 { return boat == start }
+  boat.since_press == 0
+    and (boat.speed < top_speed or (presses == 1 and start.since_press > longest_idle))
+}
+
+// Good timing leaves at least 4.5 m between its rings.
+spec fn are_far_apart(rings: [Int]) -> Bool {
+  every i in 1..rings.size { rings[i] - rings[i - 1] >= 4500 }
 }
 
 // Whether no time has passed, nothing has moved, and the other crew's boat is as it was.
@@ -141,6 +186,7 @@ spec fn keeps_time(boat: Outward, timing: Timing, strokes: Int, wait: Int) -> Bo
   if boat.rings.size != strokes or strokes > timing.gaps.size { return false }
   if strokes == 0 { return boat.since_press > longest_idle }
   boat.speed == top_speed
+    and boat.position - boat.rings[strokes - 1] >= top_speed * boat.since_stroke
     and boat.since_press == boat.since_stroke
     and boat.since_stroke + wait == timing.gaps[strokes - 1]
     and if strokes >= 2 { boat.beat == timing.gaps[strokes - 2] } else { boat.beat is none }
@@ -160,11 +206,16 @@ spec fn is_clashing(race: Race, crew: Crew, idle: Int) -> Bool {
 
 fn row_home(edit race: Race, crew: Crew, timing: Timing, rival: Manner) {
   proved require race.now == race.heads_home_at() and has_not_left_for_home(race)
+  proved require are_far_apart(race.out.of(crew).rings)
   spec start = old race.position(crew)
   spec rival_start = old race.position(crew.rival())
   claim race.outcome() is not none
   claim -top_speed < race.position(crew) == start - top_speed * (race.now - old race.now)
   claim race.position(crew.rival()) >= rival_start - top_speed * (race.now - old race.now)
+  claim if rival.has_flurried_by(race.now - old race.now) {
+    race.position(crew.rival()) > rival_start - top_speed * (race.now - old race.now)
+  }
+
   claim if rival.is_hammering {
     race.position(crew.rival()) >= rival_start - farthest_floundering(race.now - old race.now)
   }
@@ -175,6 +226,14 @@ fn row_home(edit race: Race, crew: Crew, timing: Timing, rival: Manner) {
     invariant race.position(crew) > -top_speed
     invariant race.home is some(home) and is_matching(home.of(crew), start, ticks)
     invariant race.position(crew.rival()) >= rival_start - top_speed * ticks
+    invariant race.out == old race.out
+    invariant if rival.flurry is some(flurry) and flurry.first < ticks {
+      race.position(crew.rival()) > rival_start - top_speed * ticks
+        or (ticks <= flurry.last
+          and race.home is some(home)
+          and has_open_water(home.of(crew.rival()), ticks - flurry.first))
+    }
+
     invariant if rival.is_hammering { is_splashing(race, crew.rival(), idle) }
     decreases race.position(crew) + top_speed
 
@@ -190,19 +249,38 @@ fn row_home(edit race: Race, crew: Crew, timing: Timing, rival: Manner) {
 }
 
 fn press_coming_home(edit race: Race, crew: Crew, times: Size, edit idle: Int) {
-  proved require race.scene() == :homeward
+  proved require race.scene() == :homeward and are_far_apart(race.out.of(crew.rival()).rings)
   claim is_only_pressed(old race, race, crew)
   claim idle == if times > 0 { 0 } else { old idle }
   claim if old is_splashing(race, crew, idle) { is_splashing(race, crew, idle) }
+  claim pays_coming_home(old race, race, crew, times)
 
   for done in 0..times {
     invariant is_only_pressed(old race, race, crew)
     invariant idle == if done > 0 { 0 } else { old idle }
     invariant if old is_splashing(race, crew, idle) { is_splashing(race, crew, idle) }
+    invariant pays_coming_home(old race, race, crew, done)
 
     race.press(crew)
     idle = 0
   }
+}
+
+// Whether these presses, all in one tick, have slowed the boat, unless there was just one and it
+// struck a ring's heart.
+spec fn pays_coming_home(start: Race, race: Race, crew: Crew, presses: Int) -> Bool {
+  before = start.home?.of(crew) else return false
+  boat = race.home?.of(crew) else return false
+  if race.out != start.out { return false }
+  if presses == 0 { return boat == before }
+  if boat.speed < top_speed { return boat.is_tangled() or has_open_water(boat, longest_idle) }
+  presses == 1 and not has_open_water(before, longest_idle) and has_open_water(boat, 0)
+}
+
+// Whether the next ring is as far off as it has to be, this many ticks after a clean strike.
+spec fn has_open_water(boat: Homeward, ticks: Int) -> Bool {
+  ring = boat.next_ring() else return true
+  boat.position - ring >= 4500 - 450 - top_speed * ticks
 }
 
 // Whether the boat has run for home at top speed, with nothing yet struck, splashed or missed.

@@ -1,7 +1,8 @@
 // These play whole races, to check that the game rewards what it should.
 
-// How a crew rows one leg: as a skipper would, or by pressing blindly at a fixed gap.
-type Manner = like(Skipper) | blindly(gap: Int)
+// How a crew rows one leg: as a skipper would, by pressing blindly at a fixed gap, or in bursts of
+// such presses with a rest after each.
+type Manner = like(Skipper) | blindly(gap: Int) | in_bursts(presses: Int, gap: Int, rest: Int)
 
 data Player { out: Manner, home: Manner, pilot: Pilot }
 
@@ -17,6 +18,11 @@ fn Player.take_turn(edit self, edit race: Race) {
       @pilot.presses(race)
     }
     :blindly(gap) => race.now % gap == 0
+    :in_bursts(count, gap, rest) => {
+      length = gap * (count - 1)
+      tick = race.now % (length + rest)
+      tick <= length and tick % gap == 0
+    }
   }
 
   if presses { race.press(@pilot.crew) }
@@ -45,6 +51,21 @@ test "hammering on either leg or both loses to good timing" (reel: Reel, gap: Ha
   expect lead(reel, (ferryman, ferryman), (hammer, hammer)) > 0
   expect lead(reel, (champion, champion), (hammer, champion)) > 0
   expect lead(reel, (champion, champion), (champion, hammer)) > 0
+}
+
+type BurstSize = Int where 2 <= it <= 8
+type BurstGap = Int where 1 <= it <= 29
+type Rest = Int where 30 <= it <= 80
+
+test "bursts of any kind, on either leg, lose to good timing by a boat's length" (
+  reel: Reel,
+  presses: BurstSize,
+  gap: BurstGap,
+  rest: Rest,
+) {
+  bursts = Manner.in_bursts(presses, gap, rest)
+  expect lead(reel, (champion, champion), (bursts, champion)) > 12_500
+  expect lead(reel, (champion, champion), (champion, bursts)) > 12_500
 }
 
 test "the champion beats the ferryman on every reel but one lucky one" {
