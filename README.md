@@ -11,7 +11,7 @@ It needs Node 22.15 or later, and its page tests need Chromium. Stet's pages are
 
 **A** rows the Black Naga and **L** rows the White Hamsa. On a touch screen, each player taps one side. Escape pauses. You can also row alone, against one of three computer crews.
 
-- **Going out,** even strokes that are 0.45 to 0.8 s apart hold top speed, and strand your rival far away. A stutter costs up to 12% of your speed, or 25% if you rush it too, but it's much harder to follow. A press within 0.3 s of the last only clashes the paddles, and isn't a stroke.
+- **Going out,** even strokes that are 0.45 to 0.8 s apart hold top speed, and strand your rival far away. A stutter costs up to 12% of your speed, or 25% if you rush it too, but it's much harder to follow. A press within 0.3 s of the last isn't a stroke. It clashes the paddles, which holds you to 75% until your next stroke.
 - **The turn** comes after 14 to 22 s. The hyacinths slow and the water goes glassy, then the crowd rises, and then comes the title card, behind which both boats run on for 10 m.
 - **Coming home,** press as each ring meets the line that hangs from your prow. Its bright heart keeps your speed, and its rim costs a little. A missed ring costs a lot, and a splash in open water costs most. The first boat over the line wins.
 
@@ -30,11 +30,11 @@ The proofs are about site/src/rules, which knows nothing of the page, and about 
 | Any rhythm can be matched | Whatever the rival did, a crew that presses as it reaches each ring, up to 35 ms off, strikes them all cleanly and comes home at top speed. It never needs two presses within 0.13 s. The first ring is at least 10 m off, which is a second at top speed, and in a window of any shape a ring's heart is inside the frame for the last 10 m. | A ring that's drawn under the prow is struck cleanly. On the three phones, a first ring is painted a second ahead, and no caption or control covers the rings that the test looks at. |
 | The turn is seeded | It comes 14 to 22 s after the drum. The reel alone settles when, and no pressing can move it. | All 9,999 reels keep their moments, by a checksum. On two of them, the page shows the card to within 5 ms. |
 | The turn shows in the water first | The current is slackening 4 s before the title card, has lost half its speed before anyone stands, and never picks up again. Until the finish, the distance that things have drifted is the sum of that current. | On reel 9, at 1280 by 720 with nobody rowing, the hyacinths in both lanes and the close-up slow with the current. The ripples fade and the reflection steadies and clears before the crowd rises. |
-| Hammering loses to good timing | On any reel, a crew that hammers all through either leg loses the race to good timing by at least 90 m, whatever it does on the other leg. No way of pressing at all beats good timing that starts on the drum. Hammering makes just one stroke going out. From the first moment of the trip home, it strikes no ring, and makes at most a third of top speed. | Hammering at a fixed gap of up to 0.33 s loses to computer crews, whose timing is imperfect. |
+| Hammering loses to good timing | On any reel, a crew that hammers all through either leg loses the race to good timing by at least 90 m, whatever it does on the other leg. No way of pressing at all beats good timing that starts on the drum, and just two presses under 0.3 s apart, anywhere on either leg, lose to it. Hammering makes just one stroke going out. From the first moment of the trip home, it strikes no ring, and makes at most a third of top speed. | Hammering at a fixed gap of up to 0.33 s loses to computer crews, whose timing is imperfect. A leg of bursts with rests between them loses to the Champion by a boat's length. |
 | The first boat home wins | There's a result as soon as a boat is on or over the line, and the winner is ahead of the other. Nothing changes the race after that. | The result's figures, and the tally of wins. |
 | Everything reads without sound | Nothing. | Each kind of press, and a missed ring, is answered with a word. |
 
-*Hammering* there is any pressing, regular or not, that never leaves the key for 0.3 s. *Good timing* is a first stroke within a second of the drum, then gaps of 0.45 to 0.8 s that each differ from the last by at most 0.05 s, and then one press for each ring, up to 35 ms off. Hammering for only part of a leg isn't proved to lose. A clash between two even strokes costs nothing, as long as the key then rests for 0.3 s.
+*Hammering* there is any pressing, regular or not, that never leaves the key for 0.3 s. *Good timing* is a first stroke within a second of the drum, then gaps of 0.45 to 0.8 s that each differ from the last by at most 0.05 s, and then one press for each ring, up to 35 ms off.
 
 Nothing checks how the drums and the gong sound. The balance was tuned on computer crews, and not on people.
 

@@ -273,7 +273,10 @@ spec fn pays_coming_home(start: Race, race: Race, crew: Crew, presses: Int) -> B
   boat = race.home?.of(crew) else return false
   if race.out != start.out { return false }
   if presses == 0 { return boat == before }
-  if boat.speed < top_speed { return boat.is_tangled() or has_open_water(boat, longest_idle) }
+  if boat.speed < top_speed {
+    return boat.is_tangled() or has_open_water(boat, longest_idle)
+  }
+
   presses == 1 and not has_open_water(before, longest_idle) and has_open_water(boat, 0)
 }
 

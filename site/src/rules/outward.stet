@@ -29,7 +29,8 @@ pub spec fn are_spaced(rings: [Int]) -> Bool {
   }
 }
 
-// What came of pressing the key. A clash is the only one that isn't a stroke.
+// What came of pressing the key. A clash is the only one that isn't a stroke, and it spoils what's
+// left of the stroke before.
 pub type Stroke = even | ragged | rushed | late | clash
 
 pub type Outward {
@@ -61,6 +62,7 @@ pub fn Outward.press(edit self) {
 
   if @since_press < recovery {
     @last_press = :clash
+    @speed = min(@speed, weakest_speed)
     @since_press = 0
     return
   }

@@ -43,5 +43,7 @@ test "a boat that isn't rowed slows to the speed of the current" {
 test "hammering clashes the paddles until the crew pauses" {
   expect row([29, 29, 29, 29]).rings == [2000]
   expect row([29, 29]).last_press == :clash
-  expect row([10, 10, 30]).rings == [2000, 7000]
+
+  // The boat has 10 ticks at top speed, and then 40 at three quarters of it.
+  expect row([10, 10, 30]).rings == [2000, 6000]
 }
