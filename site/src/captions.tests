@@ -47,3 +47,17 @@ test "the distances are traded at the splice, and every ring on the way home get
     wait(Duration.from_ms(gap))
   }
 }
+
+test "a ring that's missed after a splash gets its word too" {
+  set_time_limit(3m)
+  tab = begin_race()
+
+  // The Hamsa's one ring is 10.2 m off as the trip home begins, at 20.02 s. The Naga splashes
+  // 1.4 m short of it, and takes 0.84 s to flounder past.
+  wait(14s)
+  row(tab, "l", [6900])
+  row(tab, "a", [100])
+  expect calls(tab, :hamsa) == ["Splash!"]
+  wait(1s)
+  expect calls(tab, :hamsa) == ["Missed"]
+}

@@ -51,3 +51,19 @@ test "in open water a boat gets over a splash" {
   for _ in 0..140 { boat.tick() }
   expect boat.speed == 100
 }
+
+// Where a boat is after 5 s, if it lets its only ring go by and presses in these ticks.
+fn position_after_splashing(ticks: [Int]) -> Int {
+  var boat = Homeward { rings: [90_000], position: 100_000 }
+  for tick in 0..500 {
+    if ticks.has(tick) { boat.press() }
+    boat.tick()
+  }
+
+  expect boat.marks == [:missed] and boat.splashes == ticks.size
+  boat.position
+}
+
+test "a splash just after a missed ring doesn't make up for the miss" {
+  expect position_after_splashing([113]) > position_after_splashing([])
+}
