@@ -67,3 +67,36 @@ fn position_after_splashing(ticks: [Int]) -> Int {
 test "a splash just after a missed ring doesn't make up for the miss" {
   expect position_after_splashing([113]) > position_after_splashing([])
 }
+
+type StrokeGap = Int where 30 <= it <= 150
+
+test "whatever the rhythm, no splash gets a boat home sooner" (gaps: [StrokeGap; 3]) {
+  var rival = Outward()
+  for _ in 0..1000 { rival.tick(20) }
+  for gap in gaps {
+    rival.press()
+    for _ in 0..gap { rival.tick(20) }
+  }
+
+  rival.run_on()
+  var boat = Homeward.inherit(rival)
+  while not boat.is_home() {
+    var pressed = copy boat
+    pressed.press()
+    if pressed.splashes == 1 {
+      expect ticks_to_drift_home(pressed) >= ticks_to_drift_home(boat)
+    }
+
+    for _ in 0..7 { boat.tick() }
+  }
+}
+
+fn ticks_to_drift_home(take boat: Homeward) -> Int {
+  var ticks = 0
+  while not boat.is_home() {
+    boat.tick()
+    ticks += 1
+  }
+
+  ticks
+}

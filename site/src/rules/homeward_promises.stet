@@ -2,7 +2,7 @@
 // these functions are here to be proved.
 import ./homeward { Homeward, heart_radius }
 import ./outward { Outward, run_on_distance }
-import ./units { recovery, top_speed }
+import ./units { recovery, ring_radius, top_speed }
 
 // How far short of a ring a crew means to strike, or past it if that's negative. This allows
 // 35 ms of error either way.
@@ -50,6 +50,26 @@ fn press_humanly(edit boat: Homeward) {
   proved require boat.since_press >= quickest_press
 
   boat.press()
+}
+
+// A ring that goes by holds the boat to 45% of top speed for 1.5 s, whatever state it was in. No
+// pressing gets it out of that, short of striking another ring. The boat here is about to miss one,
+// and `presses` says how many times the key is pressed in each tick after it has.
+pub fn a_missed_ring_is_always_paid_for(take boat: Homeward, presses: [Size]) -> Homeward {
+  require boat.next_ring() is some(ring) and boat.position - boat.speed < ring - ring_radius
+  require presses.size <= 150
+  spec missed_at = old (boat.position - boat.speed)
+  claim if result.rings_struck() == old boat.rings_struck() {
+    missed_at - result.position <= 45 * presses.size
+  }
+
+  boat.tick()
+  for times in presses {
+    for _ in 0..times { boat.press() }
+    boat.tick()
+  }
+
+  boat
 }
 
 // A crew that hammers all the way never strikes a ring, and makes under a third of top speed.
