@@ -13,7 +13,7 @@ It needs Node 22.15 or later, and its page tests need Chromium. Stet's pages are
 
 - **Going out,** even strokes that are 0.45 to 0.8 s apart hold top speed, and strand your rival far away. A stutter costs up to 12% of your speed, or 25% if you rush it too, but it's much harder to follow. A press within 0.3 s of the last isn't a stroke. It clashes the paddles, which holds you to 75% until your next stroke.
 - **The turn** comes after 14 to 22 s. The hyacinths slow and the water goes glassy, then the crowd rises, and then comes the title card, behind which both boats run on for 10 m.
-- **Coming home,** press as each ring meets the line that hangs from your prow. Its bright heart keeps your speed, and its rim costs a little. A missed ring costs a lot, and a splash in open water costs most. The first boat over the line wins.
+- **Coming home,** press as each ring meets the line that hangs from your prow. Its bright heart keeps your speed, and its rim costs a little. A missed ring holds you to 45% for 1.5 s, and a splash in open water to 30% for a second, or until you strike a ring. The first boat over the line wins.
 
 Each race has a reel number, which seeds its turn. An address that ends in `?reel=9` starts from that reel. If your device asks for reduced motion, the film doesn't flicker or jump.
 
@@ -28,6 +28,7 @@ The proofs are about site/src/rules, which knows nothing of the page, and about 
 | The crews are treated alike | On either leg, a press reaches its own boat once and leaves the rival's alone, and a tick moves each boat once, just as they would a lone boat. Swapping the crews' presses swaps the result. Within a tick, it doesn't matter whose key comes first. | Each key and each side of the screen presses for the right crew, and the clock gives the same race at any frame rate. |
 | Even strokes travel farthest | Even strokes hold top speed, and no way of pressing beats it. In a run without clashes, one uneven stroke falls short. | The percentages above. Between computer crews, a stutter is a fair gamble against a shaky rival and a poor one against a sure rival. |
 | Any rhythm can be matched | Whatever the rival did, a crew that presses as it reaches each ring, up to 35 ms off, strikes them all cleanly and comes home at top speed. It never needs two presses within 0.13 s. The first ring is at least 10 m off, which is a second at top speed, and in a window of any shape a ring's heart is inside the frame for the last 10 m. | A ring that's drawn under the prow is struck cleanly. On the three phones, a first ring is painted a second ahead, and no caption or control covers the rings that the test looks at. |
+| Each ring has to be struck | A ring that goes by holds the boat to 45% for 1.5 s, and no pressing shortens that, short of striking another ring. | How a press is judged by its distance from the heart. A lone splash never gets a boat home sooner than leaving the key alone. |
 | The turn is seeded | It comes 14 to 22 s after the drum. The reel alone settles when, and no pressing can move it. | All 9,999 reels keep their moments, by a checksum. On two of them, the page shows the card to within 5 ms. |
 | The turn shows in the water first | The current is slackening 4 s before the title card, has lost half its speed before anyone stands, and never picks up again. Until the finish, the distance that things have drifted is the sum of that current. | On reel 9, at 1280 by 720 with nobody rowing, the hyacinths in both lanes and the close-up slow with the current. The ripples fade and the reflection steadies and clears before the crowd rises. |
 | Hammering loses to good timing | On any reel, a crew that hammers all through either leg loses the race to good timing by at least 90 m, whatever it does on the other leg. No way of pressing at all beats good timing that starts on the drum, and just two presses under 0.3 s apart, anywhere on either leg, lose to it. Hammering makes just one stroke going out. From the first moment of the trip home, it strikes no ring, and makes at most a third of top speed. | Hammering at a fixed gap of up to 0.33 s loses to computer crews, whose timing is imperfect. A leg of bursts with rests between them loses to the Champion by a boat's length. |

@@ -31,7 +31,11 @@ fn call(race: Race, crew: Crew) -> (Text, Int)? {
 
   if race.scene() != :homeward { return none }
   boat = (try race.home).of(crew)
-  (name_strike(try boat.last_strike), boat.since_strike)
+  if boat.since_miss is some(ticks) and ticks < boat.since_press {
+    return (name_strike(:missed), ticks)
+  }
+
+  (name_strike(try boat.last_strike), boat.since_press)
 }
 
 pub view Captions() {

@@ -15,7 +15,7 @@ pub fn draw(pen: Pen, shot: Shot, race: Race) {
     if race.scene() == :outward { draw_beat(pen, race.out.of(crew)) }
     if race.scene() != :finished and race.home is some(home) {
       boat = home.of(crew)
-      if boat.last_strike == :clean { draw_burst(pen, boat.since_strike) }
+      if boat.last_strike == :clean { draw_burst(pen, boat.since_press) }
       draw_sight(pen)
     }
   })

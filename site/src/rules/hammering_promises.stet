@@ -292,6 +292,7 @@ spec fn is_untouched(boat: Homeward, start: Int, ticks: Int) -> Bool {
     and boat.speed == top_speed
     and boat.marks.is_empty()
     and boat.last_strike is none
+    and boat.since_miss is none
 }
 
 // Whether the boat has held top speed, and can still strike its next ring cleanly.
@@ -299,6 +300,7 @@ spec fn is_matching(boat: Homeward, start: Int, ticks: Int) -> Bool {
   boat.position == start - top_speed * ticks
     and boat.speed == top_speed
     and not boat.is_tangled()
+    and boat.since_miss is none
     and if boat.next_ring() is some(ring) { boat.position - ring >= -450 } else { true }
 }
 
@@ -311,7 +313,7 @@ spec fn is_splashing(race: Race, crew: Crew, idle: Int) -> Bool {
   if idle > longest_idle { return false }
   if boat.last_strike is none { return idle == ticks and is_untouched(boat, start, ticks) }
   boat.last_strike == :splash
-    and boat.since_strike == idle
+    and boat.since_press == idle
     and boat.speed == 30
     and boat.position >= start - farthest_floundering(ticks)
 }

@@ -8,7 +8,7 @@ pub const heart_radius = 450
 const pickup = 2
 
 // What came of a press, or of a ring that went by without one. Each holds the boat to a speed for
-// some ticks, or until the next.
+// some ticks, or until it strikes a ring.
 pub table Strike | speed: Int | ticks: Int {
   clean          | top_speed  | 0
   early          | 80         | 25
@@ -25,8 +25,9 @@ pub type Homeward {
   pub readonly position: Int,
   pub readonly speed: Int = top_speed,
   pub readonly last_strike: Strike? = none,
-  pub readonly since_strike: Int = 0,
   pub readonly since_press: Int = recovery,
+  // A miss is timed apart from the last press, so that neither's penalty cuts the other's short.
+  pub readonly since_miss: Int? = none,
   pub readonly splashes: Int = 0,
 }
   claim are_spaced(@rings) and @marks.size <= @rings.size
@@ -54,7 +55,7 @@ pub fn Homeward.rings_struck(self) -> Int { @marks.count(mark => mark != :missed
 pub fn Homeward.is_home(self) -> Bool { @position <= 0 }
 
 // After a splash the paddles are tangled, and pressing again only tangles them afresh.
-pub fn Homeward.is_tangled(self) -> Bool { @last_strike == :splash and @since_strike < recovery }
+pub fn Homeward.is_tangled(self) -> Bool { @last_strike == :splash and @since_press < recovery }
 
 pub fn Homeward.press(edit self) {
   spec is_on_ring = old (@next_ring() is some(ring) and (@position - ring).abs() <= ring_radius)
@@ -62,9 +63,16 @@ pub fn Homeward.press(edit self) {
   claim @rings == old @rings and @position == old @position
 
   strike = @judge()
-  if strike == :splash { @splashes += 1 } else { @marks.push(strike) }
+  if strike == :splash {
+    @splashes += 1
+  } else {
+    @marks.push(strike)
+    @since_miss = none
+  }
+
   @since_press = 0
-  @feel(strike)
+  @last_strike = strike
+  @speed = strike.speed
 }
 
 fn Homeward.judge(self) -> Strike {
@@ -74,23 +82,19 @@ fn Homeward.judge(self) -> Strike {
   if short_by > heart_radius { :early } else if short_by < -heart_radius { :late } else { :clean }
 }
 
-fn Homeward.feel(edit self, strike: Strike) {
-  @last_strike = strike
-  @since_strike = 0
-  @speed = strike.speed
-}
-
 pub fn Homeward.tick(edit self) {
   claim @rings == old @rings and @position < old @position
 
   @position -= @speed
   @since_press += 1
-  @since_strike += 1
-  if @since_strike >= (@last_strike?.ticks else 0) { @speed = min(@speed + pickup, top_speed) }
+  @since_miss = @since_miss.map(ticks => ticks + 1)
+  if @since_press >= (@last_strike?.ticks else 0) { @speed = min(@speed + pickup, top_speed) }
   if @next_ring() is some(ring) and @position < ring - ring_radius {
     @marks.push(:missed)
+    @since_miss = 0
+  }
 
-    // A miss mustn't come as a relief to a crew that's floundering after a splash.
-    if @speed >= Strike.missed.speed { @feel(:missed) }
+  if @since_miss is some(ticks) and ticks < Strike.missed.ticks {
+    @speed = min(@speed, Strike.missed.speed)
   }
 }

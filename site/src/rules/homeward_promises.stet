@@ -64,12 +64,29 @@ pub fn a_missed_ring_is_always_paid_for(take boat: Homeward, presses: [Size]) ->
   }
 
   boat.tick()
-  for times in presses {
-    for _ in 0..times { boat.press() }
+  spec struck = boat.rings_struck()
+  for ticks, times in presses {
+    invariant is_held_back(boat, struck, ticks)
+    invariant boat.rings_struck() > struck or missed_at - boat.position <= 45 * ticks
+
+    for _ in 0..times {
+      invariant is_held_back(boat, struck, ticks)
+      invariant boat.rings_struck() > struck or missed_at - boat.position <= 45 * ticks
+
+      boat.press()
+    }
+
     boat.tick()
   }
 
   boat
+}
+
+// Whether the boat is still paying for a miss of this many ticks ago, unless it has struck more
+// rings than it had then.
+spec fn is_held_back(boat: Homeward, struck: Int, ticks: Int) -> Bool {
+  if boat.rings_struck() != struck { return boat.rings_struck() > struck }
+  boat.since_miss is some(since) and since <= ticks and (ticks >= 150 or boat.speed <= 45)
 }
 
 // A crew that hammers all the way never strikes a ring, and makes under a third of top speed.
@@ -82,10 +99,10 @@ pub fn hammering_crawls_home(take rival: Outward, gaps: [Size]) -> Homeward {
   var boat = Homeward.inherit(rival)
   boat.press()
   for at, gap in gaps {
-    invariant is_floundering(boat) and boat.since_strike == 0
+    invariant is_floundering(boat) and boat.since_press == 0
 
     for ticks in 0..gap {
-      invariant is_floundering(boat) and boat.since_strike == ticks
+      invariant is_floundering(boat) and boat.since_press == ticks
       invariant 3 * (rival.position - boat.position) <= top_speed * (gaps[..at].sum() + ticks)
 
       boat.tick()
