@@ -24,6 +24,18 @@ test "a held key makes one stroke, and a browser's shortcut makes none" {
   expect tab.texts(css(".call")) == ["Even", "Even"]
 }
 
+// A key that's pressed while nothing has the focus reaches the page as a copy, whose time is when
+// the browser got round to it. A test's clock never runs late, so this has to check the focus.
+fn hears_keys_on_time(tab: BrowserTab) -> Bool { tab.count(css("main:focus, main :focus")) == 1 }
+
+test "once a race has begun, its keys are timed from when they were pressed" {
+  set_time_limit(3m)
+  tab = open_titles()
+  expect hears_keys_on_time(tab)
+  tab.click("Two players")
+  expect hears_keys_on_time(tab)
+}
+
 test "two fingers row the two boats at once" {
   set_time_limit(3m)
   tab = begin_race()
