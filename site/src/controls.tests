@@ -1,4 +1,4 @@
-import test_tabs { BrowserTab, css }
+import test_tabs { BrowserTab, css, wait }
 import ./playing { begin_race, open_titles, row }
 
 with test_tabs
@@ -34,6 +34,47 @@ test "once a race has begun, its keys are timed from when they were pressed" {
   expect hears_keys_on_time(tab)
   tab.click("Two players")
   expect hears_keys_on_time(tab)
+}
+
+type Pausing = by_key | by_button | by_leaving
+
+fn pause(tab: BrowserTab, how: Pausing) {
+  match how {
+    :by_key => tab.press("escape")
+    :by_button => tab.click("Pause")
+    :by_leaving => {
+      tab.hide()
+      tab.show()
+    }
+  }
+}
+
+test "keys keep their times after every way into a race, and after a click on anything in it" {
+  set_time_limit(5m)
+  tab = begin_race()
+  always(
+    () => tab.count(css(".pads")) == 0 or hears_keys_on_time(tab),
+    () => {
+      for how in Pausing.all {
+        for target in ["Sound", css(".pad-naga")] {
+          tab.click(target)
+          pause(tab, how)
+          tab.click("Carry on")
+          pause(tab, how)
+          tab.press("escape")
+        }
+      }
+
+      for rival in ["The Ferryman", "The Trickster", "The Champion", "Two players"] {
+        pause(tab, :by_button)
+        tab.click("Back to the titles")
+        tab.press_in(rival, "enter")
+      }
+
+      wait(29s)
+      tab.click("Race again")
+    },
+  )
 }
 
 test "two fingers row the two boats at once" {
