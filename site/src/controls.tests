@@ -101,6 +101,34 @@ test "a pause stops the race and its keys, and it carries on from the same place
   expect distances(tab) == ["Black Naga 10 m out", "White Hamsa 8 m out"]
 }
 
+// Taps a point of the window. A test's pointer can only leave a dialog by being dragged out of it.
+fn tap_beside_pause(tab: BrowserTab, x: F64, y: F64) {
+  heading = tab.bounding_box(css("dialog h2"))
+  tab.hover(css("dialog h2"))
+  tab.pointer_down()
+  tab.point_at(css("dialog h2"), x - heading.x, y - heading.y)
+  tab.pointer_up()
+  expect tab.is_visible("Carry on")
+  tab.pointer_down()
+  tab.pointer_up()
+}
+
+test "a pause outlasts the rival's next tap" {
+  set_time_limit(3m)
+  tab = begin_race()
+  tab.tap("Pause")
+  tap_beside_pause(tab, 50.0, 300.0)
+  expect tab.is_visible("Carry on")
+}
+
+test "holding Escape doesn't end the pause that it began" {
+  set_time_limit(3m)
+  tab = begin_race()
+  tab.key_down("escape")
+  tab.key_repeat("escape")
+  expect tab.is_visible("Carry on")
+}
+
 test "leaving the tab pauses a race, which can then be given up" {
   set_time_limit(3m)
   tab = begin_race()
