@@ -129,6 +129,46 @@ test "holding Escape doesn't end the pause that it began" {
   expect tab.is_visible("Carry on")
 }
 
+test "however a race was paused, no way of rowing moves it" {
+  set_time_limit(5m)
+  tab = begin_race()
+  for how in Pausing.all {
+    row(tab, "a", [500])
+    before = distances(tab)
+    pause(tab, how)
+    for key in ["a", "l"] { row(tab, key, [250]) }
+    for x in [8.0, 402.0] {
+      for y in [8.0, 180.0, 352.0] { tap_beside_pause(tab, x, y) }
+    }
+
+    wait(1s)
+    tab.click("Carry on")
+    expect distances(tab) == before
+  }
+}
+
+test "a key that works a control acts once, however long it's held" {
+  set_time_limit(5m)
+  tab = open_titles()
+  for (control, key) in [
+    ("Sound", "enter"), ("Two players", "enter"), ("Pause", "enter"), ("Carry on", "enter"),
+    ("Pause", "escape"), ("Carry on", "escape"), ("Sound", "escape"),
+    ("Back to the titles", "enter"),
+  ] {
+    tab.focus(control)
+    before = tab.screen()
+    tab.key_down(key)
+    after = tab.screen()
+    expect after != before
+    for _ in 0..3 {
+      tab.key_repeat(key)
+      expect tab.screen() == after
+    }
+
+    tab.key_up(key)
+  }
+}
+
 test "leaving the tab pauses a race, which can then be given up" {
   set_time_limit(3m)
   tab = begin_race()
