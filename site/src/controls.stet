@@ -60,8 +60,15 @@ pub view Toolbar() {
   </div>
 }
 
+// A tap outside an AlertDialog doesn't close it, which matters if the other player is still rowing.
+// Nor does holding down the Escape that opened it.
 pub view Intermission() {
-  <dialog.Dialog class="intermission" aria-label="Intermission" on.close={game.resume()}>
+  <dialog.AlertDialog
+    class="intermission"
+    aria-label="Intermission"
+    on.keydown.escape={if event.repeat { event.prevent_default() }}
+    on.close={game.resume()}
+  >
     <div class="title-card">
       <h2>"Intermission"</h2>
       <div class="choices">
@@ -69,5 +76,5 @@ pub view Intermission() {
         <button on.click={game.show_titles()}>"Back to the titles"</button>
       </div>
     </div>
-  </dialog.Dialog>
+  </dialog.AlertDialog>
 }
