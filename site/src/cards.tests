@@ -60,6 +60,20 @@ test "wins add up over a match, and a new match starts from nothing" {
   expect tab.is_visible("A dead heat") and tab.texts(css(".record h3 span")) == ["0 wins", "0 wins"]
 }
 
+// Whether all of this is inside the card, and hasn't been scrolled out of it.
+fn is_on_card(tab: BrowserTab, target: Str) -> Bool {
+  (card, box) = (tab.bounding_box(css(".billing")), tab.bounding_box(target))
+  card.y <= box.y and box.y + box.height <= card.y + card.height
+}
+
+test "a small phone that's on its side shows who won" {
+  set_time_limit(3m)
+  tab = begin_race()
+  tab.resize(568, 260)
+  _ = win_lazily(tab, "a")
+  expect is_on_card(tab, css("h2", text: "The Black Naga wins"))
+}
+
 test "against the computer, the Hamsa rows by itself and only the player is given advice" {
   set_time_limit(3m)
   tab = open_titles()
