@@ -74,6 +74,20 @@ test "a small phone that's on its side shows who won" {
   expect is_on_card(tab, css("h2", text: "The Black Naga wins"))
 }
 
+test "in a window too small for it, each card opens with its heading and its main button in view" {
+  set_time_limit(5m)
+  (width, height) = each((320, 256), (320, 400), (426, 240), (740, 220))
+  tab = open_titles()
+  tab.resize(width, height)
+  tab.reload()
+  expect is_on_card(tab, css("h1")) and is_on_card(tab, "Two players")
+  tab.press("enter")
+  wait(3s)
+  _ = win_lazily(tab, "a")
+  expect is_on_card(tab, css("h2")) and is_on_card(tab, "Race again")
+  expect not tab.bounding_box(css("h2")).overlaps(tab.bounding_box("Race again"))
+}
+
 test "against the computer, the Hamsa rows by itself and only the player is given advice" {
   set_time_limit(3m)
   tab = open_titles()
