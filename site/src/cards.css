@@ -9,6 +9,14 @@
   overflow-y: auto;
 }
 
+/* If the main button were out of view, its focus would scroll the card's heading away. */
+.billing > :is(.primary, :has(.primary)) {
+  position: sticky;
+  bottom: 0;
+}
+
+.billing > :has(.primary) { background: var(--soot) }
+
 @media (min-aspect-ratio: 3 / 2) and (min-height: 480px) {
   .billing { left: 27% }
 }
