@@ -1,8 +1,8 @@
 // These read pixels from the canvas, to check that the turn shows in the water first. On reel 9 the
-// current slackens from 9.02 s, and the crowd sits until 12.02 s. Nobody rows, so the lanes'
-// cameras drift with the current too.
+// current slackens from 9.02 s, and the crowd sits until 12.02 s. Where nobody rows, the
+// lanes' cameras drift with the current too.
 import test_tabs { BrowserTab, wait }
-import ./playing { begin_race, tone_at }
+import ./playing { begin_race, open_titles, row, tone_at }
 
 with test_tabs
 
@@ -57,6 +57,29 @@ test "the hyacinths in the close-up slow in the same way" {
 
     // As one leaves the iris, the next comes in 104 pixels behind it.
     travel.push((flower_in_close_up(tab) - before).floor_mod(104))
+  }
+
+  expect_slowing(travel)
+}
+
+test "the close-up gives the same warning at top speed, on the shortest reel and the longest" {
+  set_time_limit(5m)
+  (reel, turns_after) = each((333, 14), (1330, 22))
+  tab = open_titles(is_full_size: true)
+  tab.visit("/?reel={reel}")
+  tab.click("Two players")
+  wait(3s)
+  var travel = List<Int>()
+  for second in 0..turns_after {
+    before = flower_in_close_up(tab)
+    for _ in 0..2 {
+      tab.press("a")
+      row(tab, "l", [500])
+    }
+
+    if second >= turns_after - 6 {
+      travel.push((flower_in_close_up(tab) - before).floor_mod(104))
+    }
   }
 
   expect_slowing(travel)
