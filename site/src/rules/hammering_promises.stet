@@ -16,7 +16,8 @@ pub type Timing { delay: Int, gaps: List<Int>, aims: List<Aim> }
   claim every gap in @gaps { 45 <= gap <= 80 }
   claim every i in 1..@gaps.size { -5 <= @gaps[i] - @gaps[i - 1] <= 5 }
 
-// Any way at all of rowing one leg, as how many times the key is pressed in each tick.
+// Any way at all of rowing one leg, as how many times the key is pressed in each tick. The other
+// two fields add any presses that are needed to make it hammer all the way, or have that flurry.
 pub data Manner { presses: List<Size>, is_hammering: Bool, flurry: Flurry? = none }
 
 // A crew that's hammering never leaves its key for 0.3 s.

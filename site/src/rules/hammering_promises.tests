@@ -44,3 +44,13 @@ test "hammering in bursts, with a breath between them, loses to good timing" {
   race = hammering_loses_to_good_timing(333, :naga, timing, bursts, steady_home)
   expect race.outcome() == :won(:naga)
 }
+
+test "one extra press, on either leg, turns a dead heat into a loss" {
+  flurry = Flurry { first: 600, last: each(600, 601, 629) }
+  (out, home) = each(
+    (Manner { ..steady_out, flurry }, steady_home),
+    (steady_out, Manner { ..steady_home, flurry }),
+  )
+  timing = Timing { delay: 0, gaps: List.filled(50, 60), aims: [] }
+  expect hammering_loses_to_good_timing(333, :naga, timing, out, home).outcome() == :won(:naga)
+}
