@@ -113,7 +113,6 @@ fn row_out(edit race: Race, crew: Crew, timing: Timing, rival: Manner) {
     invariant keeps_time(race.out.of(crew), timing, strokes, due - race.now)
     invariant if strokes == 0 { due == timing.delay }
     invariant rowed(race, crew) >= top_speed * (race.now - timing.delay)
-    invariant are_far_apart(race.out.of(crew).rings)
     invariant rowed(race, crew.rival()) <= top_speed * race.now
     invariant if rival.flurry is some(flurry) and flurry.first < race.now {
       race.out.of(crew.rival()).since_press <= race.now - flurry.first
@@ -148,7 +147,6 @@ fn press_going_out(edit race: Race, crew: Crew, times: Size, edit idle: Int) {
 
   for done in 0..times {
     invariant pays_going_out(old race.out.of(crew), race.out.of(crew), done)
-    invariant idle == if done > 0 { 0 } else { old idle }
 
     race.press(crew)
     idle = 0

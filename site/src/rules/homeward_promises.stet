@@ -25,7 +25,6 @@ pub fn any_rhythm_can_be_matched(take rival: Outward, aims: [Aim]) -> (Homeward,
   while not boat.is_home() {
     invariant boat.rings == rival.rings and boat.splashes == 0 and not boat.is_tangled()
     invariant boat.speed == top_speed and boat.position == rival.position - top_speed * ticks
-    invariant every mark in boat.marks { mark == :clean }
     invariant if boat.next_ring() is some(ring) {
       boat.position - ring >= -heart_radius
         and (boat.since_press >= quickest_press
@@ -99,8 +98,6 @@ pub fn hammering_crawls_home(take rival: Outward, gaps: [Size]) -> Homeward {
   var boat = Homeward.inherit(rival)
   boat.press()
   for at, gap in gaps {
-    invariant is_floundering(boat) and boat.since_press == 0
-
     for ticks in 0..gap {
       invariant is_floundering(boat) and boat.since_press == ticks
       invariant 3 * (rival.position - boat.position) <= top_speed * (gaps[..at].sum() + ticks)
