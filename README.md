@@ -7,6 +7,16 @@ A silent picture for two players, with one key each. Two longboats row away from
 
 It needs Node 22.15 or later, and its page tests need Chromium. Stet's pages are experimental, and this one has only been tried in Chromium.
 
+## Open questions
+
+The spec leaves these to its owner.
+
+1. **Is a stutter horrible enough to inherit?** The rules judge its rings like any others, so it's only harder if people find it so. The computer crews are written to be up to twice as shaky on uneven rings. Against a shaky rival, a stutter wins 54% of races with that, and 7% without it. If it's too weak between people, it could cost less speed.
+2. **Should a drifting beat count as even?** Each gap is only compared with the last, so a crew can slide from 0.45 s to 0.8 s and back at top speed. Comparing with a longer run of strokes would stop that.
+3. **Is the close-up enough to show the hyacinths slowing?** Each lane's camera follows its boat, so at top speed the hyacinths there slide past faster as the current dies. Only the close-up's camera stands still, and on a phone it's about 50 pixels across. It could be larger.
+4. **Should a photo finish be split more finely?** If both boats cross in the same 0.01 s, the one that's farther over wins. In about one computer race in 6,000, timing the crossings exactly would give another result. Presses are only timed to 0.01 s too.
+5. **Is a second's view of a ring enough?** An upright phone shows one about 1.1 s ahead, against 2 s at 1280 by 720. Showing more would mean smaller boats and rings.
+
 ## How to play
 
 **A** rows the Black Naga and **L** rows the White Hamsa. On a touch screen, each player taps one side. Escape pauses. You can also row alone, against one of three computer crews.
@@ -14,6 +24,8 @@ It needs Node 22.15 or later, and its page tests need Chromium. Stet's pages are
 - **Going out,** even strokes that are 0.45 to 0.8 s apart hold top speed, and strand your rival far away. A stutter costs up to 12% of your speed, or 25% if you rush it too, but it's much harder to follow. A press within 0.3 s of the last isn't a stroke. It clashes the paddles, which holds you to 75% until your next stroke.
 - **The turn** comes after 14 to 22 s. The hyacinths slow and the water goes glassy, then the crowd rises, and then comes the title card, behind which both boats run on for 10 m.
 - **Coming home,** press as each ring meets the line that hangs from your prow. Its bright heart keeps your speed, and its rim costs a little. A missed ring holds you to 45% for 1.5 s, and a splash in open water to 30% for a second, or until you strike a ring. The first boat over the line wins.
+
+A press is judged by when it was made, or by the latest frame if that's later. If the browser stalls for over 0.3 s, the race waits for it. Leaving the window pauses a race, and only the pause's own buttons or a fresh Escape end a pause.
 
 Each race has a reel number, which seeds its turn. An address that ends in `?reel=9` starts from that reel. If your device asks for reduced motion, the film doesn't flicker or jump.
 
@@ -25,14 +37,14 @@ The proofs are about site/src/rules, which knows nothing of the page, and about 
 |-|-|-|
 | Rings sit exactly where they were made | A stroke adds one ring, at the boat's position. Neither the passing of time nor the splice moves it. Its place in the frame is to scale with its distance from the camera, in a window of any shape. | The camera follows the boat, and rings are painted in those places, at 1280 by 720 and on three phone screens. |
 | The boats trade places | Each starts home from just where its rival was, with its rival's rings, and can only strike them in reverse order. | They're shown in each other's lanes, with the right distances. |
-| The crews are treated alike | On either leg, a press reaches its own boat once and leaves the rival's alone, and a tick moves each boat once, just as they would a lone boat. Swapping the crews' presses swaps the result. Within a tick, it doesn't matter whose key comes first. | Each key and each side of the screen presses for the right crew, and the clock gives the same race at any frame rate. |
+| The crews are treated alike | On either leg, a press reaches its own boat once and leaves the rival's alone, and a tick moves each boat once, just as they would a lone boat. Swapping the crews' presses swaps the result. Within a tick, it doesn't matter whose key comes first. | Each key and each side of the screen presses for the right crew, and the clock gives the same race at any frame rate from 4 a second up. The page keeps the focus, without which a key would lose the time of its press. |
 | Even strokes travel farthest | Even strokes hold top speed, and no way of pressing beats it. In a run without clashes, one uneven stroke falls short. | The percentages above. Between computer crews, a stutter is a fair gamble against a shaky rival and a poor one against a sure rival. |
 | Any rhythm can be matched | Whatever the rival did, a crew that presses as it reaches each ring, up to 35 ms off, strikes them all cleanly and comes home at top speed. It never needs two presses within 0.13 s. The first ring is at least 10 m off, which is a second at top speed, and in a window of any shape a ring's heart is inside the frame for the last 10 m. | A ring that's drawn under the prow is struck cleanly. On the three phones, a first ring is painted a second ahead, and no caption or control covers the rings that the test looks at. |
-| Each ring has to be struck | A ring that goes by holds the boat to 45% for 1.5 s, and no pressing shortens that, short of striking another ring. | How a press is judged by its distance from the heart. A lone splash never gets a boat home sooner than leaving the key alone. |
+| Each ring has to be struck | A ring that goes by holds the boat to at most 45% for 1.5 s, and no pressing shortens that, short of striking another ring. | How a press is judged by its distance from the heart. A lone splash never gets a boat home sooner than leaving the key alone. |
 | The turn is seeded | It comes 14 to 22 s after the drum. The reel alone settles when, and no pressing can move it. | All 9,999 reels keep their moments, by a checksum. On two of them, the page shows the card to within 5 ms. |
 | The turn shows in the water first | The current is slackening 4 s before the title card, has lost half its speed before anyone stands, and never picks up again. Until the finish, the distance that things have drifted is the sum of that current. | On reel 9, at 1280 by 720 with nobody rowing, the hyacinths in both lanes and the close-up slow with the current. The ripples fade and the reflection steadies and clears before the crowd rises. |
 | Hammering loses to good timing | On any reel, a crew that hammers all through either leg loses the race to good timing by at least 90 m, whatever it does on the other leg. No way of pressing at all beats good timing that starts on the drum, and just two presses under 0.3 s apart, anywhere on either leg, lose to it. Hammering makes just one stroke going out. From the first moment of the trip home, it strikes no ring, and makes at most a third of top speed. | Hammering at a fixed gap of up to 0.33 s loses to computer crews, whose timing is imperfect. A leg of bursts with rests between them loses to the Champion by a boat's length. |
-| The first boat home wins | There's a result as soon as a boat is on or over the line, and the winner is ahead of the other. Nothing changes the race after that. | The result's figures, and the tally of wins. |
+| The first boat home wins | There's a result in the first 0.01 s tick that leaves a boat on or over the line, and the winner is then ahead of the other. Nothing changes the race after that. | The result's figures, and the tally of wins. |
 | Everything reads without sound | Nothing. | Each kind of press, and a missed ring, is answered with a word. |
 
 *Hammering* there is any pressing, regular or not, that never leaves the key for 0.3 s. *Good timing* is a first stroke within a second of the drum, then gaps of 0.45 to 0.8 s that each differ from the last by at most 0.05 s, and then one press for each ring, up to 35 ms off.
