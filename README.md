@@ -7,23 +7,15 @@ A silent picture for two players, with one key each. Two longboats row away from
 
 It needs Node 22.15 or later, and its page tests need Chromium. Stet's pages are experimental, and this one has only been tried in Chromium.
 
-## Open questions
-
-The spec leaves these to its owner.
-
-1. **Is a stutter horrible enough to inherit?** The rules judge its rings like any others, so it's only harder if people find it so. The computer crews are written to be up to twice as shaky on uneven rings. Against a shaky rival, a stutter wins 54% of races with that, and 7% without it. If it's too weak between people, it could cost less speed.
-2. **Should a drifting beat count as even?** Each gap is only compared with the last, so a crew can slide from 0.45 s to 0.8 s and back at top speed. Comparing with a longer run of strokes would stop that.
-3. **Is the close-up enough to show the hyacinths slowing?** Each lane's camera follows its boat, so at top speed the hyacinths there slide past faster as the current dies. Only the close-up's camera stands still, and on a phone it's about 50 pixels across. It could be larger.
-4. **Should a photo finish be split more finely?** If both boats cross in the same 0.01 s, the one that's farther over wins. In about one computer race in 6,000, timing the crossings exactly would give another result. Presses are only timed to 0.01 s too.
-5. **Is a second's view of a ring enough?** An upright phone shows one about 1.1 s ahead, against 2 s at 1280 by 720. Showing more would mean smaller boats and rings.
-
 ## How to play
 
-**A** rows the Black Naga and **L** rows the White Hamsa. On a touch screen, each player taps one side. Escape pauses. You can also row alone, against one of three computer crews.
+**A** rows the Black Naga and **L** rows the White Hamsa. On a touch screen, each player taps one side. Escape pauses. You can also row alone, against one of three computer crews, which time every ring alike.
 
-- **Going out,** even strokes that are 0.45 to 0.8 s apart hold top speed, and strand your rival far away. A stutter costs up to 12% of your speed, or 25% if you rush it too, but it's much harder to follow. A press within 0.3 s of the last isn't a stroke. It clashes the paddles, which holds you to 75% until your next stroke.
-- **The turn** comes after 14 to 22 s. The hyacinths slow and the water goes glassy, then the crowd rises, and then comes the title card, behind which both boats run on for 10 m.
-- **Coming home,** press as each ring meets the line that hangs from your prow. Its bright heart keeps your speed, and its rim costs a little. A missed ring holds you to 45% for 1.5 s, and a splash in open water to 30% for a second, or until you strike a ring. The first boat over the line wins.
+- **Going out,** even strokes that are 0.45 to 0.8 s apart hold top speed, and strand your rival far away. Each gap is only compared with the last, so a beat that slides by up to 0.05 s a stroke stays even. A stutter costs up to 12% of your speed, or 25% if you rush it too. A press within 0.3 s of the last isn't a stroke. It clashes the paddles, which holds you to 75% until your next stroke.
+- **A full stutter leaves a broken ring.** That's a stroke whose gap differs from the last by 0.17 s or more, rushed or not. Gaps are between strokes, so the first two rings are always whole. A broken ring is jagged from the moment that it's made, but it's as wide as a whole one and has the same heart.
+- **The turn** comes after 14 to 22 s. The hyacinths slow and the water goes glassy, then the crowd rises, and then comes the title card, behind which both boats run on for 10 m. The lanes' cameras follow the boats, so watch the hyacinths in the close-up. On an upright phone it's at least a quarter of the screen's width, and covers no ring, boat, caption or control.
+- **Coming home,** press as each ring meets the line that hangs from your prow. You see it coming for at least a second. Its bright heart keeps your speed, and a whole ring's rim costs a little. A broken ring's rim is a *snag*, which holds you to 50% for 0.5 s. Either way the ring counts as struck, and your next press replaces the penalty. A missed ring holds you to 45% for 1.5 s, and a splash in open water to 30% for a second, or until you strike a ring.
+- **The first boat over the line wins.** If both cross in the same 0.01 s, it's the one that's farther over. The result counts each crew's snags, and has a strip of the rings that it inherited, with a key.
 
 A press is judged by when it was made, or by the latest frame if that's later. If the browser stalls for over 0.3 s, the race waits for it. Leaving the window pauses a race, and only the pause's own buttons or a fresh Escape end a pause.
 
