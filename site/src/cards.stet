@@ -115,7 +115,7 @@ view Record(crew: Crew, rowed_out: Int, boat: Homeward) {
         fate = boat.mark_of(index)?.name else "ahead"
         <ellipse
           class="ring-{fate}"
-          cx={ring * 470 / (boat.rings.last() else ring)}
+          cx={ring.position * 470 / (boat.rings.last() else ring).position}
           cy="0"
           rx="2.6"
           ry="4.5"

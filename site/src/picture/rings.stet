@@ -15,7 +15,7 @@ const flatness = 0.42
 
 pub fn draw(pen: Pen, shot: Shot, race: Race) {
   for index, ring in race.out.of(shot.lane).rings {
-    x = shot.x_of(ring)
+    x = shot.x_of(ring.position)
     if x < -radius or x > shot.width + radius { continue }
     at(pen, x, shot.waterline(), () => draw_ring(pen, race.mark_of(shot.lane, index)))
   }

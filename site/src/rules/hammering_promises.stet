@@ -4,7 +4,7 @@
 import ./crew { Crew }
 import ./homeward { Homeward }
 import ./homeward_promises { Aim }
-import ./outward { Outward, mooring, run_on_distance }
+import ./outward { Outward, Ring, mooring, run_on_distance }
 import ./race { Race }
 import ./river { Reel, full_current }
 import ./units { meter, second, top_speed }
@@ -161,8 +161,8 @@ spec fn pays_going_out(start: Outward, boat: Outward, presses: Int) -> Bool {
 }
 
 // Good timing leaves at least 4.5 m between its rings.
-spec fn are_far_apart(rings: [Int]) -> Bool {
-  every i in 1..rings.size { rings[i] - rings[i - 1] >= 4500 }
+spec fn are_far_apart(rings: [Ring]) -> Bool {
+  every i in 1..rings.size { rings[i].position - rings[i - 1].position >= 4500 }
 }
 
 // Whether no time has passed, nothing has moved, and the other crew's boat is as it was.
@@ -185,7 +185,7 @@ spec fn keeps_time(boat: Outward, timing: Timing, strokes: Int, wait: Int) -> Bo
   if boat.rings.size != strokes or strokes > timing.gaps.size { return false }
   if strokes == 0 { return boat.since_press > longest_idle }
   boat.speed == top_speed
-    and boat.position - boat.rings[strokes - 1] >= top_speed * boat.since_stroke
+    and boat.position - boat.rings[strokes - 1].position >= top_speed * boat.since_stroke
     and boat.since_press == boat.since_stroke
     and boat.since_stroke + wait == timing.gaps[strokes - 1]
     and if strokes >= 2 { boat.beat == timing.gaps[strokes - 2] } else { boat.beat is none }
@@ -238,7 +238,7 @@ fn row_home(edit race: Race, crew: Crew, timing: Timing, rival: Manner) {
 
     boat = (race.home else panic("the boats have traded places")).of(crew)
     aim = timing.aims.get(boat.marks.size) else 0
-    if boat.next_ring() is some(ring) and boat.position - ring <= aim { race.press(crew) }
+    if boat.next_ring() is some(ring) and boat.position - ring.position <= aim { race.press(crew) }
     presses = rival.presses_at(ticks, idle)
     press_coming_home(edit race, crew.rival(), presses, edit idle)
     race.tick()
@@ -282,7 +282,7 @@ spec fn pays_coming_home(start: Race, race: Race, crew: Crew, presses: Int) -> B
 // Whether the next ring is as far off as it has to be, this many ticks after a clean strike.
 spec fn has_open_water(boat: Homeward, ticks: Int) -> Bool {
   ring = boat.next_ring() else return true
-  boat.position - ring >= 4500 - 450 - top_speed * ticks
+  boat.position - ring.position >= 4500 - 450 - top_speed * ticks
 }
 
 // Whether the boat has run for home at top speed, with nothing yet struck, splashed or missed.
@@ -300,7 +300,7 @@ spec fn is_matching(boat: Homeward, start: Int, ticks: Int) -> Bool {
     and boat.speed == top_speed
     and not boat.is_tangled()
     and boat.since_miss is none
-    and if boat.next_ring() is some(ring) { boat.position - ring >= -450 } else { true }
+    and if boat.next_ring() is some(ring) { boat.position - ring.position >= -450 } else { true }
 }
 
 // Whether a crew's next press will splash, either because the first ring is still far off or

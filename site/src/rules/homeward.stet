@@ -1,5 +1,5 @@
 // A boat on its way home, over the rings that its rival left.
-import ./outward { Outward, are_spaced }
+import ./outward { Outward, Ring, are_spaced }
 import ./units { recovery, ring_radius, top_speed }
 
 // A strike within this distance of a ring's center is clean.
@@ -19,7 +19,7 @@ pub table Strike | speed: Int | ticks: Int {
 
 pub type Homeward {
   // The rival's rings, in the order in which they were made.
-  pub readonly rings: List<Int>,
+  pub readonly rings: List<Ring>,
   // What became of each ring so far, beginning with the last that was made.
   pub readonly marks: List<Strike> = [],
   pub readonly position: Int,
@@ -41,7 +41,7 @@ pub fn Homeward.inherit(rival: Outward) -> Homeward {
 }
 
 // The only ring that can be struck is the latest of those that are left.
-pub fn Homeward.next_ring(self) -> Int? {
+pub fn Homeward.next_ring(self) -> Ring? {
   claim result == @rings.reversed().get(@marks.size)
 
   @rings[..@rings.size - @marks.size].last()
@@ -58,7 +58,8 @@ pub fn Homeward.is_home(self) -> Bool { @position <= 0 }
 pub fn Homeward.is_tangled(self) -> Bool { @last_strike == :splash and @since_press < recovery }
 
 pub fn Homeward.press(edit self) {
-  spec is_on_ring = old (@next_ring() is some(ring) and (@position - ring).abs() <= ring_radius)
+  spec is_on_ring =
+    old (@next_ring() is some(ring) and (@position - ring.position).abs() <= ring_radius)
   claim (@marks.size > old @marks.size) == (is_on_ring and not old @is_tangled())
   claim @rings == old @rings and @position == old @position
 
@@ -77,7 +78,7 @@ pub fn Homeward.press(edit self) {
 
 fn Homeward.judge(self) -> Strike {
   ring = @next_ring() else return :splash
-  short_by = @position - ring
+  short_by = @position - ring.position
   if @is_tangled() or short_by.abs() > ring_radius { return :splash }
   if short_by > heart_radius { :early } else if short_by < -heart_radius { :late } else { :clean }
 }
@@ -89,7 +90,7 @@ pub fn Homeward.tick(edit self) {
   @since_press += 1
   @since_miss = @since_miss.map(ticks => ticks + 1)
   if @since_press >= (@last_strike?.ticks else 0) { @speed = min(@speed + pickup, top_speed) }
-  if @next_ring() is some(ring) and @position < ring - ring_radius {
+  if @next_ring() is some(ring) and @position < ring.position - ring_radius {
     @marks.push(:missed)
     @since_miss = 0
   }

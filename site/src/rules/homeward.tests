@@ -1,5 +1,7 @@
 // A boat at 24 m, with rings at 14 m, 8 m and 2 m ahead of it.
-fn three_rings() -> Homeward { Homeward { rings: [2000, 8000, 14_000], position: 24_000 } }
+fn three_rings() -> Homeward {
+  Homeward { rings: [2000, 8000, 14_000].map(position => Ring { position }), position: 24_000 }
+}
 
 fn press_after(gaps: [Int]) -> Homeward {
   var boat = three_rings()
@@ -19,7 +21,7 @@ test "a press is judged by how near it is to the ring's center" {
 test "the rings are struck in reverse order" {
   boat = press_after([100, 68])
   expect [0, 1, 2].map(ring => boat.mark_of(ring)) == [none, :late, :clean]
-  expect boat.next_ring() == 2000
+  expect boat.next_ring()?.position == 2000
 }
 
 test "a ring can't be struck twice" {
@@ -54,7 +56,7 @@ test "in open water a boat gets over a splash" {
 
 // Where a boat is after 5 s, if it lets its only ring go by and presses in these ticks.
 fn position_after_splashing(ticks: [Int]) -> Int {
-  var boat = Homeward { rings: [90_000], position: 100_000 }
+  var boat = Homeward { rings: [Ring { position: 90_000 }], position: 100_000 }
   for tick in 0..500 {
     if ticks.has(tick) { boat.press() }
     boat.tick()

@@ -26,15 +26,15 @@ pub fn any_rhythm_can_be_matched(take rival: Outward, aims: [Aim]) -> (Homeward,
     invariant boat.rings == rival.rings and boat.splashes == 0 and not boat.is_tangled()
     invariant boat.speed == top_speed and boat.position == rival.position - top_speed * ticks
     invariant if boat.next_ring() is some(ring) {
-      boat.position - ring >= -heart_radius
+      boat.position - ring.position >= -heart_radius
         and (boat.since_press >= quickest_press
-          or boat.position - ring + top_speed * boat.since_press
+          or boat.position - ring.position + top_speed * boat.since_press
             >= heart_radius + top_speed * quickest_press)
     }
 
     decreases boat.position + top_speed
 
-    if boat.next_ring() is some(ring) and boat.position - ring <= aims[boat.marks.size] {
+    if boat.next_ring() is some(ring) and boat.position - ring.position <= aims[boat.marks.size] {
       press_humanly(edit boat)
     }
 
@@ -55,7 +55,8 @@ fn press_humanly(edit boat: Homeward) {
 // pressing gets it out of that, short of striking another ring. The boat here is about to miss one,
 // and `presses` says how many times the key is pressed in each tick after it has.
 pub fn a_missed_ring_is_always_paid_for(take boat: Homeward, presses: [Size]) -> Homeward {
-  require boat.next_ring() is some(ring) and boat.position - boat.speed < ring - ring_radius
+  require boat.next_ring() is some(ring)
+    and boat.position - boat.speed < ring.position - ring_radius
   require presses.size <= 150
   spec missed_at = old (boat.position - boat.speed)
   claim if result.rings_struck() == old boat.rings_struck() {

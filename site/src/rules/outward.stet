@@ -17,15 +17,21 @@ pub const leeway = 5
 // How far a boat runs on, with its paddles up, behind the title card.
 pub const run_on_distance = 10 * meter
 
-const ragged_speed = 88
+// The most speed that a stutter costs, at one for each tick beyond the leeway.
+const full_stutter = 12
+
 const weakest_speed = 75
 const drag = 2
 
 pub const least_spacing = weakest_speed * recovery
 
-pub spec fn are_spaced(rings: [Int]) -> Bool {
+// What a stroke leaves on the water. It's broken if the stroke paid a stutter's full price.
+pub data Ring { position: Int, is_broken: Bool = false }
+
+pub spec fn are_spaced(rings: [Ring]) -> Bool {
   every i in 0..rings.size {
-    rings[i] >= mooring and (i == 0 or rings[i] - rings[i - 1] >= least_spacing)
+    rings[i].position >= mooring
+      and (i == 0 or rings[i].position - rings[i - 1].position >= least_spacing)
   }
 }
 
@@ -36,8 +42,8 @@ pub type Stroke = even | ragged | rushed | late | clash
 pub type Outward {
   pub readonly position: Int = mooring,
   pub readonly speed: Int = 0,
-  // Where the rings lie, in the order in which they were made.
-  pub readonly rings: List<Int> = [],
+  // The rings, in the order in which they were made.
+  pub readonly rings: List<Ring> = [],
   pub readonly last_press: Stroke? = none,
   pub readonly since_press: Int = recovery,
   pub readonly since_stroke: Int = recovery,
@@ -50,14 +56,16 @@ pub type Outward {
   // A stroke carries the boat clear of its ring before the paddles are ready for another.
   claim if @since_stroke < recovery { @speed >= weakest_speed }
   claim if @rings.last() is some(ring) {
-    @position - ring >= weakest_speed * min(@since_stroke, recovery)
+    @position - ring.position >= weakest_speed * min(@since_stroke, recovery)
   }
 
 pub fn Outward.new() -> Outward { Outward {} }
 
 pub fn Outward.press(edit self) {
   spec is_ready = old @since_press >= recovery
-  claim @rings == if is_ready { old @rings + [@position] } else { old @rings }
+  spec is_broken = old (@beat is some(beat) and (@since_stroke - beat).abs() >= 17)
+  spec ring = Ring { position: old @position, is_broken }
+  claim @rings == if is_ready { old @rings + [ring] } else { old @rings }
   claim @position == old @position
 
   if @since_press < recovery {
@@ -69,7 +77,7 @@ pub fn Outward.press(edit self) {
 
   gap: Int? = if @rings.is_empty() { none } else { @since_stroke }
   (stroke, speed) = judge(gap, @beat)
-  @rings.push(@position)
+  @rings.push(Ring { position: @position, is_broken: stutter_cost(gap, @beat) == full_stutter })
   @last_press = stroke
   @speed = speed
   @beat = gap
@@ -77,11 +85,16 @@ pub fn Outward.press(edit self) {
   @since_stroke = 0
 }
 
-// Names a stroke and gives the boat's speed after it. The first stroke has no gap before it, and
-// the second has no beat to keep.
+// The first stroke has no gap before it, and the second has no beat to keep.
+fn stutter_cost(gap: Int?, beat: Int?) -> Int {
+  ticks = gap else return 0
+  ((ticks - (beat else ticks)).abs() - leeway).clamp(0, full_stutter)
+}
+
+// Names a stroke and gives the boat's speed after it.
 fn judge(gap: Int?, beat: Int?) -> (Stroke, Int) {
   ticks = gap else return (:even, top_speed)
-  wobble = ((ticks - (beat else ticks)).abs() - leeway).clamp(0, top_speed - ragged_speed)
+  wobble = stutter_cost(gap, beat)
   haste = 2 * max(full_swing - ticks, 0)
   speed = max(top_speed - wobble - haste, weakest_speed)
   if haste > wobble { return (:rushed, speed) }

@@ -48,7 +48,7 @@ fn Pilot.strokes(edit self, boat: Outward) -> Bool {
 }
 
 fn Pilot.strikes(edit self, boat: Homeward) -> Bool {
-  ring = boat.next_ring() else return false
+  ring = boat.next_ring()?.position else return false
   early_by = if @aim is some((watched, ticks)) and watched == ring {
     ticks
   } else {
@@ -67,6 +67,7 @@ fn Pilot.slip(edit self, scale: F64) -> Int {
 // How many times worse a pilot's timing is for the next ring than for one that keeps the beat.
 fn surprise(boat: Homeward) -> F64 {
   [next, last, before, ..] = boat.rings[boat.rings.size - boat.marks.size - 1..] else return 1.0
-  change_in_ticks = ((before - last) - (last - next)).abs() / top_speed
+  change_in_ticks =
+    ((before.position - last.position) - (last.position - next.position)).abs() / top_speed
   1.0 + F64(min(change_in_ticks, 20)) / 20.0
 }

@@ -31,7 +31,7 @@ pub type Race {
   // Nobody starts for home on top of a ring.
   claim every crew: Crew {
     if @now >= @river.turns_at and @out.of(crew).rings.last() is some(ring) {
-      @out.of(crew).position - ring >= run_on_distance
+      @out.of(crew).position - ring.position >= run_on_distance
     }
   }
 

@@ -14,8 +14,8 @@ test "a person can't work a pilot's key" {
   screening.advance(3400.0)
   screening.press(:hamsa)
   screening.press(:naga)
-  expect screening.race.out.hamsa.rings == [2000]
-  expect screening.race.out.naga.rings == [2800]
+  expect screening.race.out.hamsa.rings.map(ring => ring.position) == [2000]
+  expect screening.race.out.naga.rings.map(ring => ring.position) == [2800]
 }
 
 type GapTicks = Int where 0 <= it <= 150
