@@ -18,6 +18,7 @@ table name_strike(strike: Strike) -> Str {
   :clean  => "Clean!"
   :early  => "Early"
   :late   => "Late"
+  :snag   => "Snagged!"
   :missed => "Missed"
   :splash => "Splash!"
 }

@@ -61,3 +61,18 @@ test "a ring that's missed after a splash gets its word too" {
   wait(1s)
   expect calls(tab, :hamsa) == ["Missed"]
 }
+
+test "a broken ring's rim is answered with its own word, early or late" {
+  set_time_limit(3m)
+  tab = begin_race()
+
+  // The last three rings are broken. They're 10.176, 17.216 and 21.616 m from where the Hamsa
+  // starts for home at 20.02 s, and a whole ring is 7 m farther.
+  wait(11_500ms)
+  row(tab, "a", [500, 700, 500, 800, 6960])
+  for (word, gap) in [("Snagged!", 1180), ("Snagged!", 670), ("Clean!", 620), ("Early", 0)] {
+    tab.press("l")
+    expect calls(tab, :naga) == [word]
+    wait(Duration.from_ms(gap))
+  }
+}

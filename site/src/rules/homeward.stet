@@ -13,6 +13,7 @@ pub table Strike | speed: Int | ticks: Int {
   clean          | top_speed  | 0
   early          | 80         | 25
   late           | 80         | 25
+  snag           | 50         | 50
   missed         | 45         | 150
   splash         | 30         | 100
 }
@@ -52,6 +53,8 @@ pub fn Homeward.mark_of(self, ring: Size) -> Strike? { @marks.get(@rings.size - 
 
 pub fn Homeward.rings_struck(self) -> Int { @marks.count(mark => mark != :missed) }
 
+pub fn Homeward.snags(self) -> Int { @marks.count(mark => mark == :snag) }
+
 pub fn Homeward.is_home(self) -> Bool { @position <= 0 }
 
 // After a splash the paddles are tangled, and pressing again only tangles them afresh.
@@ -80,7 +83,8 @@ fn Homeward.judge(self) -> Strike {
   ring = @next_ring() else return :splash
   short_by = @position - ring.position
   if @is_tangled() or short_by.abs() > ring_radius { return :splash }
-  if short_by > heart_radius { :early } else if short_by < -heart_radius { :late } else { :clean }
+  if short_by.abs() <= heart_radius { return :clean }
+  if ring.is_broken { :snag } else if short_by > 0 { :early } else { :late }
 }
 
 pub fn Homeward.tick(edit self) {

@@ -18,6 +18,57 @@ test "a press is judged by how near it is to the ring's center" {
   expect strikes == [:splash, :early, :early, :clean, :clean, :clean, :late, :late, :splash]
 }
 
+// A boat at top speed, this far short of its only ring.
+fn nearing(short_by: Int, is_broken: Bool) -> Homeward {
+  Homeward { rings: [Ring { position: 50_000, is_broken }], position: 50_000 + short_by }
+}
+
+fn press_and_run(take boat: Homeward, ticks: Int) -> Homeward {
+  boat.press()
+  for _ in 0..ticks { boat.tick() }
+  boat
+}
+
+test "a broken ring has the same width and heart as a whole one, and its rim snags" {
+  (is_broken, early, late) =
+    each((false, Strike.early, Strike.late), (true, Strike.snag, Strike.snag))
+  strikes = [1101, 1100, 451, 450, -450, -451, -1100, -1101].map(
+    short_by => press_and_run(nearing(short_by, is_broken), 0).last_strike
+  )
+  expect strikes == [:splash, early, early, :clean, :clean, late, late, :splash]
+}
+
+test "striking 0.8 m early costs 0.59 m on a whole ring, and 3.1 m on a broken one" {
+  (is_broken, mark, cost) = each((false, Strike.early, 590), (true, Strike.snag, 3100))
+  boat = press_and_run(nearing(800, is_broken), 200)
+  expect boat.marks == [mark] and boat.rings_struck() == 1
+
+  // The other boat reaches the ring's center 8 ticks later.
+  clean = press_and_run(nearing(0, is_broken), 192)
+  expect clean.marks == [:clean] and boat.position - clean.position == cost
+}
+
+test "the next press replaces a snag's penalty" {
+  rings = [Ring { position: 47_000 }, Ring { position: 50_000, is_broken: true }]
+  (ticks, strike, speed) =
+    each((10, Strike.splash, 30), (25, Strike.early, 80), (40, Strike.clean, 100))
+  snagged = press_and_run(Homeward { rings, position: 49_000 }, ticks)
+  expect snagged.marks == [:snag] and snagged.speed == 50
+  boat = press_and_run(snagged, 1)
+  expect boat.last_strike == strike and boat.speed == speed
+}
+
+test "a broken ring is missed like any other, and a snag ends a miss's penalty" {
+  rings = [46_000, 50_000].map(position => Ring { position, is_broken: true })
+  var boat = Homeward { rings, position: 50_000 }
+  for _ in 0..60 { boat.tick() }
+  expect boat.marks == [:missed] and boat.speed == 45
+
+  // The miss had 102 ticks still to run.
+  boat = press_and_run(boat, 75)
+  expect boat.marks == [:missed, :snag] and boat.speed == 100
+}
+
 test "the rings are struck in reverse order" {
   boat = press_after([100, 68])
   expect [0, 1, 2].map(ring => boat.mark_of(ring)) == [none, :late, :clean]

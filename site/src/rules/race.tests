@@ -53,3 +53,44 @@ test "the clock stops at the finish" {
   race.tick()
   expect race == row_until(:finished)
 }
+
+// On reel 9, the Naga's gaps are 0.5 and 0.7 s by turns, and the Hamsa's are all 0.6 s. Coming
+// home, each strikes its first, third and fifth ring and so on this far short, and the rest dead
+// on.
+fn stutter_against_even(short_by: Int) -> (Race, Both<Homeward>) {
+  var race = Race(9)
+  while race.scene() != :homeward {
+    if race.now % 120 is 0 | 50 { race.press(:naga) }
+    if race.now % 60 == 0 { race.press(:hamsa) }
+    race.tick()
+  }
+
+  loop {
+    home = race.home else panic("the boats have traded places")
+    if race.scene() == :finished { return (race, home) }
+    for crew in Crew.all {
+      boat = home.of(crew)
+      aim = if boat.marks.size % 2 == 0 { short_by } else { 0 }
+      if boat.next_ring() is some(ring) and boat.position - ring.position <= aim {
+        race.press(crew)
+      }
+    }
+
+    race.tick()
+  }
+}
+
+test "a stutter loses to even strokes if both crews strike every heart" {
+  (race, home) = stutter_against_even(0)
+  expect (race.out.naga.position, race.out.hamsa.position) == (136_816, 152_200)
+  expect home.hamsa.rings.map(ring => ring.is_broken) == List.filled_by(24, ring => ring >= 2)
+  expect home.naga.rings.map(ring => ring.is_broken) == List.filled(24, false)
+  expect (home.naga.snags(), home.hamsa.snags()) == (0, 0)
+  expect race.outcome() == :won(:hamsa) and race.position(:naga) == 15_300
+}
+
+test "a stutter beats even strokes if both crews strike every other ring early" {
+  (race, home) = stutter_against_even(800)
+  expect (home.naga.snags(), home.hamsa.snags()) == (0, 11)
+  expect race.outcome() == :won(:naga) and 11_000 <= race.position(:hamsa) <= 12_000
+}
