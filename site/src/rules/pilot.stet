@@ -49,11 +49,7 @@ fn Pilot.strokes(edit self, boat: Outward) -> Bool {
 
 fn Pilot.strikes(edit self, boat: Homeward) -> Bool {
   ring = boat.next_ring()?.position else return false
-  early_by = if @aim is some((watched, ticks)) and watched == ring {
-    ticks
-  } else {
-    @slip(surprise(boat))
-  }
+  early_by = if @aim is some((watched, ticks)) and watched == ring { ticks } else { @slip(1.0) }
 
   @aim = (ring, early_by)
   if boat.is_tangled() or boat.since_press < quickest_press { return false }
@@ -62,12 +58,4 @@ fn Pilot.strikes(edit self, boat: Homeward) -> Bool {
 
 fn Pilot.slip(edit self, scale: F64) -> Int {
   (@rng.normal() * @skipper.error * scale).round().to_int_clamped(-100, 100)
-}
-
-// How many times worse a pilot's timing is for the next ring than for one that keeps the beat.
-fn surprise(boat: Homeward) -> F64 {
-  [next, last, before, ..] = boat.rings[boat.rings.size - boat.marks.size - 1..] else return 1.0
-  change_in_ticks =
-    ((before.position - last.position) - (last.position - next.position)).abs() / top_speed
-  1.0 + F64(min(change_in_ticks, 20)) / 20.0
 }

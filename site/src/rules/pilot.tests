@@ -1,8 +1,12 @@
 // These play whole races, to check that the game rewards what it should.
 
-// How a crew rows one leg: as a skipper would, by pressing blindly at a fixed gap, or in bursts of
-// such presses with a rest after each.
-type Manner = like(Skipper) | blindly(gap: Int) | in_bursts(presses: Int, gap: Int, rest: Int)
+// How a crew rows one leg: as a skipper would, by pressing blindly at a fixed gap, in bursts of
+// such presses with a rest after each, or by trying for two gaps by turns with a skipper's errors.
+type Manner =
+  | like(Skipper)
+  | blindly(gap: Int)
+  | in_bursts(presses: Int, gap: Int, rest: Int)
+  | by_turns(first: Int, second: Int, skipper: Skipper)
 
 data Player { out: Manner, home: Manner, pilot: Pilot }
 
@@ -22,6 +26,14 @@ fn Player.take_turn(edit self, edit race: Race) {
       length = gap * (count - 1)
       tick = race.now % (length + rest)
       tick <= length and tick % gap == 0
+    }
+    :by_turns(first, second, skipper) => {
+      boat = race.out.of(@pilot.crew)
+      if race.scene() != :outward or boat.since_stroke < @pilot.next_gap { return }
+      @pilot.skipper = skipper
+      intended = if boat.rings.size % 2 == 0 { first } else { second }
+      @pilot.next_gap = max(intended + @pilot.slip(0.6), recovery)
+      true
     }
   }
 
@@ -68,28 +80,68 @@ test "bursts of any kind, on either leg, lose to good timing by a boat's length"
   expect lead(reel, (champion, champion), (champion, bursts)) > 12_500
 }
 
-test "the champion beats the ferryman on every reel but one lucky one" {
+test "the champion beats the ferryman on every reel" {
   set_time_limit(3m)
   var upsets = List<Int>()
   for reel in 1..=9999 {
     if lead(reel, (champion, champion), (ferryman, ferryman)) <= 0 { upsets.push(reel) }
   }
 
-  expect upsets == [2398]
+  expect upsets == []
 }
 
-// Of 40 races between crews that are as good as each other at coming home, how many go to the one
-// that stutters on the way out.
-fn wins_by_stuttering(home: Manner) -> Int {
+// Of the races on the first 1,000 reels, between crews that are as good as each other at coming
+// home, how many go to the one that stutters on the way out. These are README.md's figures.
+fn wins_by_stuttering(stutter: Manner, even: Manner, home: Skipper) -> Int {
   var wins = 0
-  for reel in 1..=40 {
-    if lead(reel, (trickster, home), (champion, home)) > 0 { wins += 1 }
+  for reel in 1..=1000 {
+    if lead(reel, (stutter, :like(home)), (even, :like(home))) > 0 { wins += 1 }
   }
 
   wins
 }
 
+// Their timing errors are 25, 40 and 65 ms.
+const sure_to_shaky: List<Skipper> = [:champion, :trickster, :ferryman]
+
 test "a stutter is a fair gamble against a shaky rival, and a poor one against a sure rival" {
-  expect 12 <= wins_by_stuttering(ferryman) <= 28
-  expect wins_by_stuttering(champion) <= 8
+  set_time_limit(3m)
+  wins = sure_to_shaky.map(
+    skipper => wins_by_stuttering(:by_turns(50, 70, skipper), :by_turns(60, 60, skipper), skipper)
+  )
+  expect wins == [3, 315, 558]
+}
+
+test "a stutter does better still if both crews keep exact time going out" {
+  set_time_limit(3m)
+  wins = sure_to_shaky.map(home => wins_by_stuttering(:in_bursts(2, 50, 70), :blindly(60), home))
+  expect wins == [5, 379, 719]
+}
+
+test "the trickster's random gaps are a poorer gamble than short and long by turns" {
+  set_time_limit(3m)
+  expect sure_to_shaky.map(home => wins_by_stuttering(trickster, champion, home)) == [13, 144, 302]
+}
+
+test "a computer crew times uneven rings no worse than even ones" (reel: Reel, skipper: Skipper) {
+  expect aims_for(reel, skipper, 50) == aims_for(reel, skipper, 60)
+}
+
+// How many ticks early a pilot means to press for each of its first ten rings, if its rival's gaps
+// were this one and the rest of 1.2 s by turns.
+fn aims_for(reel: Reel, skipper: Skipper, gap: Int) -> List<Int> {
+  var rival = Outward()
+  for tick in 0..1200 {
+    if tick % 120 == 0 or tick % 120 == gap { rival.press() }
+    rival.tick(0)
+  }
+
+  var boat = Homeward.inherit(rival), pilot = Pilot(:naga, skipper, reel), aims = List<Int>()
+  while aims.size < 10 {
+    _ = pilot.strikes(boat)
+    if aims.size == boat.marks.size and pilot.aim is some((_, ticks)) { aims.push(ticks) }
+    boat.tick()
+  }
+
+  aims
 }
