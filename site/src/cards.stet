@@ -49,7 +49,8 @@ view Titles() {
     <Lotus/>
     <p>
       <b>"Row out. "</b>
-      "Every stroke leaves a ring. Even strokes travel farthest, but a stutter is horrible to follow."
+      "Every stroke leaves a ring, and even strokes travel farthest. "
+      "A big stutter leaves a jagged, broken ring, whose rim snags your rival."
     </p>
     <p>
       <b>"Watch the hyacinths. "</b>

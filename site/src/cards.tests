@@ -3,6 +3,12 @@ import ./playing { begin_race, open_titles, row }
 
 with test_tabs
 
+test "the opening titles explain a broken ring" {
+  set_time_limit(3m)
+  sentence = "A big stutter leaves a jagged, broken ring, whose rim snags your rival."
+  expect open_titles().has_text(css(".billing"), sentence)
+}
+
 test "a whole race is announced, scored and followed by another" {
   set_time_limit(3m)
   tab = begin_race()

@@ -92,3 +92,39 @@ test "on a phone, rings lie where they were made, are seen coming, and are struc
     expect phone.call(lane) == ["Clean!"]
   }
 }
+
+type Outline = smooth | jagged
+
+// The shape of the ring that's this far to the left of the boat, if its rim is 1.1 m from its
+// heart. Straight below the heart, a smooth rim passes where a jagged one has the hollow of a
+// tooth.
+fn Phone.outline(self, lane: Crew, meters: F64) -> Outline? {
+  meter = @device.meter
+  (x, y) = (@device.boat_x - meters * meter, @waterline(lane))
+  is_bright = [(-1.2, 0.0), (-1.03, 0.0), (0.0, 0.44), (0.0, 0.72)].map(
+    ((across, down)) => tone_at(@tab, x + across * meter, y + down * meter) > 170
+  )
+  if not @shows_ring(lane, meters) { return none }
+  if is_bright == [false, true, true, false] { return :smooth }
+  if is_bright == [false, true, false, true] { :jagged } else { none }
+}
+
+test "on a phone, a broken ring is jagged from its first frame, and still is on the way home" {
+  set_time_limit(5m)
+  phone = Phone(each(Device.upright, Device.sideways, Device.unfolded))
+
+  // The Naga's gaps are 0.5 and 0.7 s, and the Hamsa's are both 0.6 s. They end 10 ms before a
+  // frame.
+  wait(12_290ms)
+  phone.tap(:naga, 0ms)
+  phone.tap(:hamsa, 500ms)
+  phone.tap(:naga, 100ms)
+  phone.tap(:hamsa, 600ms)
+  phone.tap(:naga, 0ms)
+  phone.tap(:hamsa, 10ms)
+  expect phone.outline(:naga, 0.088) == :jagged and phone.outline(:hamsa, 0.1) == :smooth
+
+  // The trip home begins at 20.02 s, with those rings 14.664 and 15.3 m off.
+  wait(7500ms)
+  expect phone.outline(:naga, 4.864) == :jagged and phone.outline(:hamsa, 5.5) == :smooth
+}

@@ -48,6 +48,17 @@ test "the chart has a dot for each ring, and each boat where it is" {
   expect tone_at(tab, 132.0 + 4.0 * 17.0 + 16.0, 351.0) < 100
 }
 
+test "the chart shows which rings are broken" {
+  set_time_limit(3m)
+  tab = begin_race(is_full_size: true)
+  row(tab, "l", [500, 750, 750, 500])
+
+  // Only a broken ring's mark reaches this far above the chart's line.
+  places = [2.0, 7.0, 14.5, 21.1]
+  expect places.all(meters => tone_at(tab, 132.0 + 4.0 * meters, 370.0) > 200)
+  expect places.filter(meters => tone_at(tab, 132.0 + 4.0 * meters, 365.0) > 200) == [14.5]
+}
+
 // A sample of the pixels in the close-up of the hyacinths.
 fn close_up(tab: BrowserTab) -> List<Int> {
   List.filled_by(48, i => tone_at(tab, 1142.0 + 5.0 * F64(i / 3), 338.0 + 30.0 * F64(i % 3)))

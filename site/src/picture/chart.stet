@@ -27,7 +27,10 @@ fn draw_lane(pen: Pen, race: Race, lane: Crew, scale: F64) {
   stroke(pen, silver(0.25), 1.0, () => line(pen, 0.0, 0.0, course * scale, 0.0))
   for index, ring in race.out.of(lane).rings {
     tone = if race.mark_of(lane, index) is none { 0.95 } else { 0.3 }
-    fill(pen, silver(tone), () => oval(pen, F64(ring.position) * scale, 0.0, 2.2, 3.0))
+
+    // There's no room here for a broken ring's teeth, so it's a splinter among the dots.
+    (across, down) = if ring.is_broken { (1.6, 8.0) } else { (2.2, 3.0) }
+    fill(pen, silver(tone), () => oval(pen, F64(ring.position) * scale, 0.0, across, down))
   }
 
   crew = race.crew_in(lane)
