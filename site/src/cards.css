@@ -25,6 +25,8 @@
 @media (max-height: 479px) {
   .billing { width: min(50em, 100% - 16px); gap: 0.4em; padding-block: 1.5em }
   .billing .lotus, .record br { display: none }
+  .billing .rhythm { margin-block: 0 }
+  .billing [role="alert"] > * { display: inline-block; padding-inline: 0.2em }
 }
 
 .intertitle {
@@ -73,8 +75,23 @@ b { font-variant: small-caps; letter-spacing: 0.04em }
   font-variant: small-caps;
 }
 
-.rhythm { display: block; width: 100%; margin-block: 0.5em }
+.rhythm { display: block; width: 100%; margin-block: 0.2em }
 .ring-clean { fill: var(--silver) }
 .ring-early, .ring-late { fill: #85878b }
+.ring-snag { stroke: var(--silver); stroke-width: 2 }
 .ring-missed { fill: none; stroke: #85878b }
 .ring-ahead { fill: #333437 }
+
+.legend {
+  display: flex;
+  flex-wrap: wrap;
+  justify-content: center;
+  gap: 0 1.1em;
+  margin: 0;
+  padding: 0;
+  color: var(--pewter);
+  font-size: 0.8em;
+}
+
+.legend li { display: flex; align-items: center; gap: 0.2em; margin: 0 }
+.legend svg { height: 1.4em }

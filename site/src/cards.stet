@@ -1,7 +1,7 @@
 // The title cards: the opening titles, the announcement of the turn, and the result.
 import ./game
 import ./rules/crew { Crew }
-import ./rules/homeward { Homeward }
+import ./rules/homeward { Homeward, Strike }
 import ./rules/pilot { Skipper }
 import ./rules/race { Race }
 import ./rules/units { whole_meters }
@@ -94,6 +94,7 @@ view Result(race: Race) {
       for crew in Crew.all {
         <Record crew={crew} rowed_out={race.out.of(crew).position} boat={home.of(crew)}/>
       }
+      <Legend/>
     }
     <div class="choices">
       <button class="primary" autofocus on.click={game.race_again()}>"Race again"</button>
@@ -111,16 +112,10 @@ view Record(crew: Crew, rowed_out: Int, boat: Homeward) {
     <h3 class="crew-{crew.name}">
       {crew.title} <span>" {game.wins.of(crew).with_noun("win", "wins")}"</span>
     </h3>
-    <svg class="rhythm" viewBox="0 -6 480 12" aria-hidden="true">
+    <svg class="rhythm" viewBox="0 -11 480 22" aria-hidden="true">
       for index, ring in boat.rings key index {
-        fate = boat.mark_of(index)?.name else "ahead"
-        <ellipse
-          class="ring-{fate}"
-          cx={ring.position * 470 / (boat.rings.last() else ring).position}
-          cy="0"
-          rx="2.6"
-          ry="4.5"
-        />
+        x = ring.position * 470 / (boat.rings.last() else ring).position
+        <Mark fate={boat.mark_of(index)} is_broken={ring.is_broken} x={x}/>
       }
     </svg>
     <p>
@@ -130,8 +125,41 @@ view Record(crew: Crew, rowed_out: Int, boat: Homeward) {
         "Was left no rings to strike."
       } else {
         "Struck {struck} of {boat.rings.size.with_noun("ring", "rings")}, {clean} cleanly, "
-        "with {boat.splashes.with_noun("splash", "splashes")}."
+        "with {boat.snags().with_noun("snag", "snags")} "
+        "and {boat.splashes.with_noun("splash", "splashes")}."
       }
     </p>
   </div>
+}
+
+// One ring of a strip. Its shape says whether it was broken, and its tone what became of it, except
+// that a snag is a cross.
+view Mark(fate: Strike?, is_broken: Bool, x: Int = 0) {
+  <g class="ring-{fate?.name else "ahead"}" transform="translate({x} 0)">
+    if fate == :snag {
+      <path d="M-4-6 4 6M4-6-4 6"/>
+    } else if is_broken {
+      <polygon points="0,-10 3,0 0,10 -3,0"/>
+    } else {
+      <ellipse rx="2.6" ry="4.5"/>
+    }
+  </g>
+}
+
+const legend: List<(Text, Strike?, Bool)> = [
+  ("clean", :clean, false), ("early or late", :early, false), ("missed", :missed, false),
+  ("not reached", none, false), ("broken", :clean, true), ("snagged", :snag, true),
+]
+
+view Legend() {
+  <ul class="legend" aria-label="Key to the rings">
+    for (meaning, fate, is_broken) in legend key meaning {
+      <li>
+        <svg viewBox="-6 -11 12 22" aria-hidden="true">
+          <Mark fate={fate} is_broken={is_broken}/>
+        </svg>
+        {meaning}
+      </li>
+    }
+  </ul>
 }

@@ -1,5 +1,5 @@
 import test_tabs { BrowserTab, becomes_true, css, role, wait }
-import ./playing { begin_race, open_titles, row }
+import ./playing { begin_race, open_phone, open_titles, row }
 
 with test_tabs
 
@@ -30,10 +30,11 @@ test "a whole race is announced, scored and followed by another" {
   wait(2s)
   expect tab.texts(css("h2")) == ["The Black Naga wins"]
   expect tab.texts(css(".record")) == [
-    "Black Naga 1 win Stranded its rival 153 m out. Struck 2 of 3 rings, 1 cleanly, with 0 splashes.",
-    "White Hamsa 0 wins Stranded its rival 50 m out. Struck 0 of 28 rings, 0 cleanly, with 0 splashes.",
+    "Black Naga 1 win Stranded its rival 153 m out. Struck 2 of 3 rings, 1 cleanly, with 0 snags and 0 splashes.",
+    "White Hamsa 0 wins Stranded its rival 50 m out. Struck 0 of 28 rings, 0 cleanly, with 0 snags and 0 splashes.",
   ]
-  expect [".ring-clean", ".ring-early", "ellipse"].map(ring => tab.count(css(ring))) == [1, 1, 31]
+  expect [".ring-clean", ".ring-early", "ellipse"].map(ring => tab.count(css(".rhythm {ring}")))
+    == [1, 1, 31]
   margin = tab.texts(css(".aside"))[0].replace("by ", "")
   expect at_the_line == ["White Hamsa {margin} from home", "Black Naga 0 m from home"]
 
@@ -43,6 +44,53 @@ test "a whole race is announced, scored and followed by another" {
   tab.press("enter")
   expect tab.texts(css(".nameplate")) == ["Black Naga 2 m out", "White Hamsa 2 m out"]
   expect tab.texts(role(:timer)) == ["3"]
+}
+
+// Presses each key at its time, which is in milliseconds from now.
+fn play(tab: BrowserTab, presses: [(Int, Text)]) {
+  var now = 0
+  for (time, key) in presses.sorted() {
+    wait(Duration.from_ms(time - now))
+    tab.press(key)
+    now = time
+  }
+}
+
+test "the result counts each crew's snags, marks them on its strip, and has a key to every mark" {
+  set_time_limit(3m)
+  tab = open_phone(360, 640)
+  wait(3s)
+
+  // The Naga leaves two whole rings and four broken ones. The Hamsa snags two of those, strikes the
+  // third cleanly and lets the rest go by. Of the Hamsa's three rings, the Naga snags the broken
+  // one.
+  naga = [10_800, 11_500, 12_000, 12_700, 13_200, 14_000, 20_960]
+  hamsa = [12_800, 13_300, 14_000, 20_960, 22_140, 22_810]
+  play(tab, naga.map(time => (time, Text("a"))) + hamsa.map(time => (time, Text("l"))))
+  expect becomes_true(15s, () => tab.is_visible("Race again"))
+  expect tab.texts(css(".record p")) == [
+    "Stranded its rival 63 m out. Struck 1 of 3 rings, 0 cleanly, with 1 snag and 0 splashes.",
+    "Stranded its rival 47 m out. Struck 3 of 6 rings, 1 cleanly, with 2 snags and 0 splashes.",
+  ]
+
+  marks = [".ring-snag path", ".ring-clean polygon", ".ring-missed polygon", ".ring-missed ellipse"]
+  for (crew, counts) in [("naga", [1, 0, 0, 2]), ("hamsa", [2, 1, 1, 2])] {
+    expect marks.map(mark => tab.count(css(".crew-{crew} + .rhythm {mark}"))) == counts
+  }
+
+  for (mark, meaning) in [
+    (".ring-clean ellipse", "clean"), (".ring-early", "early or late"), (".ring-missed", "missed"),
+    (".ring-ahead", "not reached"), ("polygon", "broken"), (".ring-snag path", "snagged"),
+  ] {
+    expect tab.texts(css(".legend li:has({mark})")) == [meaning]
+  }
+
+  // On a phone, the key is in view without scrolling, and isn't under the buttons.
+  for (width, height) in [(360, 640), (740, 340), (1280, 720)] {
+    tab.resize(width, height)
+    expect is_on_card(tab, css("h2")) and is_on_card(tab, css(".legend"))
+    expect not tab.bounding_box(css(".legend")).overlaps(tab.bounding_box(css(".choices")))
+  }
 }
 
 // The crew with this key makes the race's only stroke, which strands its rival a little farther

@@ -1,6 +1,6 @@
 // These play by touch on small screens, which lay the picture out differently.
-import test_tabs { BoundingBox, BrowserTab, css, open_blank_tab, wait }
-import ./playing { tone_at }
+import test_tabs { BoundingBox, BrowserTab, css, wait }
+import ./playing { open_phone, tone_at }
 import ./rules/crew { Crew }
 
 with test_tabs
@@ -17,12 +17,7 @@ data Phone { device: Device, tab: BrowserTab }
 
 // Returns as the first countdown of reel 9 ends.
 fn Phone.new(device: Device) -> Phone {
-  tab = open_blank_tab()
-  tab.add_touch_screen()
-  tab.resize(device.size.0, device.size.1, pixel_ratio: device.ratio)
-  tab.set_frame_rate(4)
-  tab.visit("/?reel=9")
-  tab.tap("Two players")
+  tab = open_phone(device.size.0, device.size.1, pixel_ratio: device.ratio)
   wait(3s)
   Phone { device, tab }
 }

@@ -15,6 +15,17 @@ pub fn open_titles(is_full_size: Bool = false) -> BrowserTab {
   tab
 }
 
+// Begins a race for two on a touch screen, and returns as its first countdown starts.
+pub fn open_phone(width: Int, height: Int, pixel_ratio: F64 = 1.0) -> BrowserTab {
+  tab = open_blank_tab()
+  tab.add_touch_screen()
+  tab.resize(width, height, pixel_ratio: pixel_ratio)
+  tab.set_frame_rate(4)
+  tab.visit("/?reel=9")
+  tab.tap("Two players")
+  tab
+}
+
 // Returns as the first countdown ends.
 pub fn begin_race(is_full_size: Bool = false) -> BrowserTab {
   tab = open_titles(is_full_size: is_full_size)
