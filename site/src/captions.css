@@ -73,3 +73,10 @@ p {
 @media (orientation: portrait) {
   .countdown { left: 68% }
 }
+
+/* These keep clear of an upright phone's large close-up, which picture/hyacinths.stet places. */
+@media (max-aspect-ratio: 3 / 4) {
+  .countdown { top: calc(50% + 24 * var(--unit) + 7px); left: 33%; translate: -50% -100% }
+  .lane-hamsa .nameplate { max-width: calc(530 * var(--unit)) }
+  .lane-hamsa .advice { top: max(34%, 124 * var(--unit) + 2.2em) }
+}

@@ -1,4 +1,5 @@
 // These play by touch on small screens, which lay the picture out differently.
+import math { tau }
 import test_tabs { BoundingBox, BrowserTab, css, wait }
 import ./playing { open_phone, tone_at }
 import ./rules/crew { Crew }
@@ -122,4 +123,69 @@ test "on a phone, a broken ring is jagged from its first frame, and still is on 
   // The trip home begins at 20.02 s, with those rings 14.664 and 15.3 m off.
   wait(7500ms)
   expect phone.outline(:naga, 4.864) == :jagged and phone.outline(:hamsa, 5.5) == :smooth
+}
+
+// An upright phone's size. Then, worked out by hand, where the close-up's bright rim is, and where
+// the strokes land in each lane.
+table Upright | size: (Int, Int) | center: (F64, F64) | radius: F64 | waterlines: (F64, F64) {
+  tall        | (390, 800)       | (325.32, 400.00)   | 49.82       | (329.1, 740.5)
+  common      | (360, 640)       | (300.29, 323.58)   | 45.99       | (262.1, 592.7)
+  with_bars   | (375, 553)       | (312.80, 288.92)   | 47.90       | (224.9, 512.4)
+  smallest    | (320, 454)       | (266.93, 238.97)   | 40.88       | (184.3, 420.7)
+  folded      | (280, 653)       | (233.56, 326.50)   | 35.77       | (269.6, 604.3)
+}
+
+// The tones at twelve points that are this many of the close-up's radii from its center.
+fn Upright.tones_around(self, tab: BrowserTab, radii: F64) -> List<Int> {
+  List.filled_by(12, hour => {
+    (angle, reach) = (tau * F64(hour) / 12.0, radii * @radius)
+    tone_at(tab, @center.0 + reach * angle.cos(), @center.1 + reach * angle.sin())
+  })
+}
+
+// This counts the close-up's black edge, which adds a twentieth.
+fn Upright.is_clear_of(self, box: BoundingBox) -> Bool {
+  across = @center.0.clamp(box.x, box.x + box.width) - @center.0
+  down = @center.1.clamp(box.y, box.y + box.height) - @center.1
+  across.hypot(down) > 1.05 * @radius
+}
+
+// All the water that a lane's boat and rings pass over, from the flag's top to the tip of a tooth.
+fn Upright.course(self, waterline: F64) -> BoundingBox {
+  unit = F64(@size.0) / 820.0
+  BoundingBox { x: 0.0, y: waterline - 108.0 * unit, width: F64(@size.0), height: 135.0 * unit }
+}
+
+fn expect_large_close_ups(tab: BrowserTab) {
+  for phone in Upright.all {
+    tab.resize(phone.size.0, phone.size.1, pixel_ratio: 4.0)
+    wait(250ms)
+    expect 2.0 * phone.radius >= F64(phone.size.0) / 4.0
+    expect phone.tones_around(tab, 1.0).all(tone => tone > 120)
+    expect phone.tones_around(tab, 1.03).all(tone => tone < 15)
+
+    courses = [phone.course(phone.waterlines.0), phone.course(phone.waterlines.1)]
+    expect courses.all(course => phone.is_clear_of(course))
+    expect tab.bounding_boxes(css("p, button, .pad span")).all(box => phone.is_clear_of(box))
+
+    // The countdown has made way for the close-up, and mustn't hide anything in its turn.
+    if tab.count(css(".countdown")) == 0 { continue }
+    countdown = tab.bounding_box(css(".countdown"))
+    expect not courses.any(course => course.overlaps(countdown))
+    expect not tab.bounding_boxes(css(".nameplate")).any(box => box.overlaps(countdown))
+  }
+}
+
+test "on an upright phone, the close-up is a quarter of the width and covers nothing that matters" {
+  set_time_limit(5m)
+  tab = open_phone(390, 800)
+
+  // Each look takes 1.25 s. They begin in the first countdown, going out, in the second countdown
+  // and coming home.
+  for (pause, countdowns) in [(0ms, 1), (2s, 0), (16_500ms, 1), (1s, 0)] {
+    tab.resize(390, 800)
+    wait(pause)
+    expect_large_close_ups(tab)
+    expect tab.count(css(".countdown")) == countdowns
+  }
 }

@@ -8,7 +8,7 @@ import ./crowd
 import ./fireworks
 import ./floats
 import ./guides
-import ./hyacinths
+import ./hyacinths { CloseUp }
 import ./ink { Pen, at, ease, fill, silver }
 import ./rings
 import ./screen { Screen, band_height, margin }
@@ -57,10 +57,10 @@ fn draw_margin(pen: Pen, x: F64, height: F64) {
 }
 
 fn draw_band(pen: Pen, screen: Screen, screening: Screening) {
-  close_up_x = screen.width - 100.0
-  chart.draw(pen, screening.race, close_up_x - hyacinths.close_up_radius - 30.0)
-  pen.translate(close_up_x, 0)
-  hyacinths.draw_close_up(pen, Shot(screening, :naga, screen.width, screen.frame_height()))
+  shot = Shot(screening, :naga, screen.width, screen.frame_height())
+  close_up = CloseUp(screen, shot)
+  chart.draw(pen, screening.race, close_up.x - close_up.radius - 30.0)
+  hyacinths.draw_close_up(pen, shot, close_up)
 }
 
 fn draw_bank(pen: Pen, shot: Shot) {

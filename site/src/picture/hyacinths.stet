@@ -1,10 +1,35 @@
 // The drifting hyacinths, which are the first to know that the river is turning.
 import browser
 import ./ink { Pen, at, fill, glow, line, oval, scatter, silver, stroke }
+import ./screen { Screen, band_height, margin }
 import ./shot { Shot }
 import ./stamps { Extent, stamp }
 
-pub const close_up_radius = 58.0
+const close_up_radius = 58.0
+
+// This makes it just over a quarter of the screen's width across.
+const upright_radius = 104.0
+
+// The black edge around the close-up.
+const close_up_border = 6.0
+
+// No ring or boat reaches this far below the waterline.
+const draft = 30.0
+
+// The center is measured from halfway up the band's left edge.
+pub data CloseUp { x: F64, y: F64, radius: F64 }
+
+// It sits at the end of the band. A large one hangs as low as it must to clear the upper lane's
+// boat.
+pub fn CloseUp.new(screen: Screen, upper: Shot) -> CloseUp {
+  if not screen.is_upright {
+    return CloseUp { x: screen.width - 100.0, y: 0.0, radius: close_up_radius }
+  }
+
+  room = band_height / 2.0 + upper.water_height - upper.waterline() - draft
+  y = max(upright_radius + close_up_border - room, 0.0)
+  CloseUp { x: screen.width - margin - 2.0 - upright_radius, y, radius: upright_radius }
+}
 
 pub fn draw_far(pen: Pen, shot: Shot) { draw_row(pen, shot, 0.42, 0.16, 130.0) }
 
@@ -23,13 +48,15 @@ fn draw_row(pen: Pen, shot: Shot, nearness: F64, depth: F64, spacing: F64) {
 }
 
 // From a moving boat it's hard to judge how fast anything drifts, so a third camera stands still
-// and watches the hyacinths through an iris. This draws it around the origin.
-pub fn draw_close_up(pen: Pen, shot: Shot) {
-  radius = close_up_radius
-  fill(pen, silver(0.04), () => oval(pen, 0.0, 0.0, radius + 6.0, radius + 6.0))
+// and watches the hyacinths through an iris.
+pub fn draw_close_up(pen: Pen, shot: Shot, close_up: CloseUp) {
+  (radius, edge) = (close_up.radius, close_up.radius + close_up_border)
+  pen.translate(close_up.x, close_up.y)
+  fill(pen, silver(0.04), () => oval(pen, 0.0, 0.0, edge, edge))
   stroke(pen, silver(0.8), 3.0, () => oval(pen, 0.0, 0.0, radius, radius))
   fill(pen, silver(0.6 - 0.36 * shot.flow.abs()), () => oval(pen, 0.0, 0.0, radius, radius))
   pen.clip()
+  pen.scale(radius / close_up_radius, radius / close_up_radius)
   for row, y in [-22.0, 8.0, 38.0] {
     x = (shot.drift * (70.0 + 16.0 * F64(row)) + 45.0 * F64(row)).floor_mod(104.0) - 52.0
     for repeat in [-104.0, 0.0, 104.0] {

@@ -15,8 +15,9 @@ const least_height = 720.0
 // Old film isn't sharp, so more pixels than this to a unit would only cost time.
 const most_detail = 1.5
 
-// The size is in the picture's own units, and `detail` is the canvas's pixels to each.
-pub data Screen { width: F64, height: F64, detail: F64 }
+// The size is in the picture's own units, and `detail` is the canvas's pixels to each. A screen
+// is upright if it's at least a third taller than it's wide, as captions.css has it too.
+pub data Screen { width: F64, height: F64, detail: F64, is_upright: Bool }
 
 pub fn Screen.measure() -> Screen {
   (across, down) = Window.size()
@@ -27,7 +28,12 @@ pub fn Screen.fit(across: Int, down: Int, pixel_ratio: F64) -> Screen {
   (width, height) = (F64(max(across, 1)), F64(max(down, 1)))
   scale = min(width / least_width, height / least_height)
   detail = min(scale * pixel_ratio, most_detail)
-  Screen { width: width / scale, height: height / scale, detail }
+  Screen {
+    width: width / scale,
+    height: height / scale,
+    detail,
+    is_upright: 3 * down >= 4 * across,
+  }
 }
 
 pub fn Screen.frame_height(self) -> F64 { (@height - band_height) / 2.0 }
