@@ -3,7 +3,9 @@ import ./captions { Captions }
 import ./cards { Cards }
 import ./controls { Intermission, Pads, Toolbar }
 import ./game
-import ./projector { Picture, Wear }
+import ./projector { EveryFrame, Frames, Picture, Wear }
+
+with Frames = EveryFrame {}
 
 view Page() {
   // The tabindex keeps the focus here when a card's button goes. A key that's pressed while nothing

@@ -1,5 +1,6 @@
 import test_tabs { BrowserTab, css, wait }
-import ./playing { begin_race, open_titles, row }
+import ./playing { begin_race, open_phone, open_titles, row }
+import ./projector { Frames }
 
 with test_tabs
 
@@ -34,6 +35,39 @@ test "once a race has begun, its keys are timed from when they were pressed" {
   expect hears_keys_on_time(tab)
   tab.click("Two players")
   expect hears_keys_on_time(tab)
+}
+
+type FourFramesASecond { last: F64? = none }
+
+FourFramesASecond is Frames {
+  fn is_shown(edit self, time: F64) -> Bool {
+    if @last is some(last) and time - last < 250.0 { return false }
+    @last = time
+    true
+  }
+}
+
+// Presses that were judged at the frame before would be 0.5 or 0.75 s apart.
+test "at four frames a second, ten presses 0.6 s apart are all even, by either pad or key"
+    with Frames = FourFramesASecond {} {
+  set_time_limit(3m)
+  is_touch = each(true, false)
+  tab = open_phone(390, 800)
+  tab.set_frame_rate(20)
+  wait(3s)
+  var between_frames = 0
+  for _ in 0..10 {
+    for crew in Crew.all {
+      before = distances(tab)
+      if is_touch { tab.tap(css(".pad-{crew.name}")) } else { tab.press(crew.key.lower_ascii()) }
+      expect tab.texts(css(".lane-{crew.name} .call")) == ["Even"]
+      if distances(tab) != before { between_frames += 1 }
+      wait(300ms)
+    }
+  }
+
+  // If most presses hadn't had to bring the race up to date, this test would show nothing.
+  expect between_frames > 10
 }
 
 type Pausing = by_key | by_button | by_leaving

@@ -5,6 +5,18 @@ import ./picture/film { Film }
 import ./picture/screen { Screen }
 import ./picture/wear
 
+// Which of the browser's frames are used. A test's browser adds one at the end of every wait, so
+// only by dropping some can a test press between two frames, as a player does.
+pub port Frames {
+  is_shown(time: F64) -> Bool
+}
+
+pub data EveryFrame {}
+
+pub EveryFrame is Frames {
+  fn is_shown(self, _time: F64) -> Bool { true }
+}
+
 pub view Picture() {
   <canvas id="backdrop" hidden></canvas>
   <canvas role="img" aria-label="The river" on.mount={await project(element)}></canvas>
@@ -18,7 +30,9 @@ fn project(canvas: HTMLCanvasElement) {
   pen = canvas.get_context("2d") else return
   backdrop = document.element("canvas#backdrop").get_context("2d") else return
   loop {
-    game.run_until(await Window.next_frame())
+    time = await Window.next_frame()
+    if not Frames.is_shown(time) { continue }
+    game.run_until(time)
     Film { pen, backdrop }.draw(Screen.measure(), game.screening, splice())
   }
 }
