@@ -1,8 +1,8 @@
 // These read pixels from the canvas, to check that the turn shows in the water first. On reel 9 the
 // current slackens from 9.02 s, and the crowd sits until 12.02 s. Where nobody rows, the
 // lanes' cameras drift with the current too.
-import test_tabs { BrowserTab, wait }
-import ./playing { begin_race, open_titles, row, tone_at }
+import test_tabs { BrowserTab, css, wait }
+import ./playing { begin_race, open_phone, open_titles, row, tone_at }
 
 with test_tabs
 
@@ -85,6 +85,33 @@ test "the close-up gives the same warning at top speed, on the shortest reel and
   expect_slowing(travel)
 }
 
+// At 390 by 800 the close-up's center is at (325.3, 400), and it's 85% of its size at 1280 by 720.
+fn flower_on_phone(tab: BrowserTab) -> Int {
+  for x in -54..54 by 2 {
+    if tone_at(tab, 325.3 + 0.853 * F64(x), 393.0) > 215 { return x }
+  }
+
+  panic("there's no flower in the close-up")
+}
+
+test "an upright phone's large close-up gives the same warning at top speed" {
+  set_time_limit(3m)
+  tab = open_phone(390, 800, pixel_ratio: 2.0)
+  wait(3s)
+  var travel = List<Int>()
+  for second in 0..14 {
+    before = flower_on_phone(tab)
+    for _ in 0..2 {
+      tab.press("a")
+      row(tab, "l", [500])
+    }
+
+    if second >= 8 { travel.push((flower_on_phone(tab) - before).floor_mod(104)) }
+  }
+
+  expect_slowing(travel)
+}
+
 // The tones at a grid of points in the upper lane's open water, column by column.
 fn patch(tab: BrowserTab, top: F64, rows: Int, step: F64) -> List<List<Int>> {
   List.filled_by(24, column => {
@@ -130,4 +157,71 @@ test "the water is calming before the crowd rises, and is glassy by the turn" {
   expect glassy.clarity > calming.clarity > choppy.clarity * 3 / 2
   expect glassy.shaking < calming.shaking < choppy.shaking * 7 / 8
   expect glassy.ripples < calming.ripples < choppy.ripples * 3 / 4
+}
+
+// One lane's water, behind a boat at top speed. No two frames have the same scenery in the same
+// place, so each measure is taken within a frame. `unit` is in pixels, and the rest in those units.
+data Water { unit: F64, shore: F64, height: F64 }
+
+fn Water.tone(self, tab: BrowserTab, x: Int, y: F64) -> Int {
+  tone_at(tab, F64(x) * @unit, (@shore + y) * @unit)
+}
+
+// How far three strips of the reflection have been shaken sideways, in all. Each is slid along the
+// part of the bank that it mirrors, until their edges match best.
+fn Water.shaking(self, tab: BrowserTab) -> Int {
+  [16.5, 17.5, 18.5].sum(strip => {
+    y = @height * strip / 60.0
+    mirrored = edges(List.filled_by(110, i => @tone(tab, 58 + 3 * i, y)))
+    bank = edges(List.filled_by(122, i => @tone(tab, 40 + 3 * i, -y * 55.0 / 45.0)))
+    fits = List.filled_by(13, slide => {
+      (List.filled_by(mirrored.size, i => mirrored[i] * bank[i + slide]).sum(), 3 * slide - 18)
+    })
+
+    (fits.max() else panic("there are 13 fits")).1.abs()
+  })
+}
+
+fn edges(tones: [Int]) -> List<Int> { List.filled_by(tones.size - 1, i => tones[i + 1] - tones[i]) }
+
+// How sharply the ripples stand out in a row between the rings and the near hyacinths. They cross
+// about a quarter of the columns. Anything sharper than 70 is the top of a hyacinth.
+fn Water.ripples(self, tab: BrowserTab) -> Int {
+  sharpest = List.filled_by(36, column => {
+    tones = List.filled_by(12, row => @tone(tab, 40 + 13 * column, 0.9 * @height - F64(row)))
+    differences(tones, tones[1..]).max() else 0
+  })
+
+  sharpest.filter(step => step <= 70).sorted().reversed()[3]
+}
+
+test "while both crews row, both lanes are calming before the crowd rises, and glassy by the turn" {
+  set_time_limit(8m)
+  is_phone = each(false, true)
+  tab = if is_phone { open_phone(390, 800, pixel_ratio: 2.0) } else { open_phone(1280, 720) }
+  lanes = if is_phone {
+    [449.4, 1314.4].map(shore => Water { unit: 390.0 / 820.0, shore, height: 367.7 })
+  } else {
+    [184.8, 568.8].map(shore => Water { unit: 1.0, shore, height: 151.2 })
+  }
+
+  // This looks at 9 s, when the current is full, at 12 s, when it's 40% of that, and at 14 s.
+  var looks = List<List<[Int; 2]>>()
+  wait(3s)
+  for stroke in 1..=28 {
+    tab.press("a")
+    row(tab, "l", [500])
+    if stroke is 18 | 24 | 28 {
+      looks.push(lanes.map(lane => [lane.shaking(tab), lane.ripples(tab)]))
+    }
+  }
+
+  expect tab.texts(css(".nameplate")) == ["Black Naga 142 m out", "White Hamsa 142 m out"]
+  for lane in 0..2 {
+    (choppy, calming, glassy) = (looks[0][lane], looks[1][lane], looks[2][lane])
+    for measure in 0..2 {
+      expect glassy[measure] < calming[measure] < choppy[measure] * 3 / 4
+      expect glassy[measure] < choppy[measure] / 4
+    }
+  }
 }
