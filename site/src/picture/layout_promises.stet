@@ -2,6 +2,7 @@
 // and the page tests check that they're painted there.
 import /site/src/rules/homeward { heart_radius }
 import /site/src/rules/units { meter, second, top_speed }
+import ./hyacinths { CloseUp }
 import ./screen { Screen, margin }
 import ./shot { Shot, units_per_mm }
 
@@ -30,4 +31,13 @@ pub proof fn a_ring_is_placed_to_scale(shot: Shot, ring: i32) {
 
   spec meters = (F64(ring) - shot.position) / F64(meter)
   claim (shot.x_of(ring) - shot.boat_x() - 32.0 * meters).abs() <= 0.001
+}
+
+// In any window that's at least a third taller than it's wide, the close-up is a quarter of the
+// width.
+pub proof fn an_upright_close_up_is_large(across: Pixels, down: Pixels, ratio: F64, upper: Shot) {
+  require 3 * down >= 4 * across > 0
+
+  spec screen = Screen.fit(across, down, ratio)
+  claim 2.0 * CloseUp(screen, upper).radius >= screen.width / 4.0
 }

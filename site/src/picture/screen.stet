@@ -32,7 +32,7 @@ pub fn Screen.fit(across: Int, down: Int, pixel_ratio: F64) -> Screen {
     width: width / scale,
     height: height / scale,
     detail,
-    is_upright: 3 * down >= 4 * across,
+    is_upright: 3 * i128(down) >= 4 * i128(across),
   }
 }
 

@@ -66,6 +66,16 @@ pub fn Homeward.press(edit self) {
   claim (@marks.size > old @marks.size) == (is_on_ring and not old @is_tangled())
   claim @rings == old @rings and @position == old @position
 
+  // Any ring's heart is clean, and only a broken ring's rim is a snag.
+  claim if @marks.size > old @marks.size and old @next_ring() is some(ring) {
+    is_in_heart = (@position - ring.position).abs() <= heart_radius
+    @last_strike is some(strike)
+      and @marks == old @marks + [strike]
+      and (strike == :clean) == is_in_heart
+      and (strike == :snag) == (ring.is_broken and not is_in_heart)
+      and (strike is :early | :late) == (not ring.is_broken and not is_in_heart)
+  }
+
   strike = @judge()
   if strike == :splash {
     @splashes += 1

@@ -89,6 +89,36 @@ spec fn is_held_back(boat: Homeward, struck: Int, ticks: Int) -> Bool {
   boat.since_miss is some(since) and since <= ticks and (ticks >= 150 or boat.speed <= 45)
 }
 
+// A strike on a broken ring's rim holds the boat to half of top speed for 0.5 s, if the key is then
+// left alone. It's only slower than that if it misses a ring meanwhile.
+pub fn a_snag_is_paid_for(take boat: Homeward, ticks: Size) -> Homeward {
+  require boat.next_ring() is some(ring)
+    and ring.is_broken
+    and 450 < (boat.position - ring.position).abs() <= 1100
+  require not boat.is_tangled() and ticks <= 50
+  claim old boat.position - result.position <= 50 * ticks
+  claim if result.marks.size == old boat.marks.size + 1 {
+    old boat.position - result.position == 50 * ticks
+  }
+
+  boat.press()
+  for done in 0..ticks {
+    invariant boat.last_strike == :snag
+      and boat.since_press == done
+      and boat.marks.size > old boat.marks.size
+    invariant (done == 50 or boat.speed <= 50) and old boat.position - boat.position <= 50 * done
+    invariant if boat.marks.size == old boat.marks.size + 1 {
+      boat.since_miss is none
+        and boat.speed >= 50
+        and old boat.position - boat.position == 50 * done
+    }
+
+    boat.tick()
+  }
+
+  boat
+}
+
 // A crew that hammers all the way never strikes a ring, and makes under a third of top speed.
 pub fn hammering_crawls_home(take rival: Outward, gaps: [Size]) -> Homeward {
   require every gap in gaps { gap < recovery }

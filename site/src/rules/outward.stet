@@ -53,6 +53,7 @@ pub type Outward {
   claim @position >= mooring and 0 <= @speed <= top_speed
   claim are_spaced(@rings)
   claim 0 <= @since_press <= @since_stroke
+  claim (@beat is none) == (@rings.size < 2)
   // A stroke carries the boat clear of its ring before the paddles are ready for another.
   claim if @since_stroke < recovery { @speed >= weakest_speed }
   claim if @rings.last() is some(ring) {
@@ -67,6 +68,9 @@ pub fn Outward.press(edit self) {
   spec ring = Ring { position: old @position, is_broken }
   claim @rings == if is_ready { old @rings + [ring] } else { old @rings }
   claim @position == old @position
+
+  // Nobody gets a broken ring for less than a stutter's full 12%.
+  claim if is_ready and is_broken { @speed <= 88 }
 
   if @since_press < recovery {
     @last_press = :clash

@@ -1,6 +1,6 @@
 // What's true of a whole trip out, however long it is. Each function rows a boat in some manner,
 // and claims what comes of it. The page never calls them: they're here to be proved.
-import ./outward { Outward, full_swing, glide, leeway, mooring }
+import ./outward { Outward, Ring, full_swing, glide, leeway, mooring }
 import ./river { Current }
 import ./units { recovery, top_speed }
 
@@ -26,11 +26,12 @@ pub fn nothing_beats_top_speed(gaps: [Gap]) -> Outward {
   boat
 }
 
-// Even strokes hold the top speed all the way.
+// Even strokes hold the top speed all the way, and leave only whole rings.
 pub fn even_strokes_travel_farthest(gaps: [Gap]) -> Outward {
   require every gap in gaps { full_swing <= gap.size <= glide }
   require every i in 1..gaps.size { is_even(gaps[i], gaps[i - 1]) }
   claim result.position == mooring + top_speed * gaps.sum(gap => gap.size)
+  claim every ring in result.rings { not ring.is_broken }
 
   var boat = Outward()
   for at, gap in gaps {
@@ -62,6 +63,41 @@ pub fn a_stutter_covers_less_water(gaps: [Gap], uneven: Int) -> Outward {
   }
 
   boat
+}
+
+// However the key is pressed, a ring is broken exactly when its stroke was a full stutter. This
+// times the strokes by a clock of its own, and returns their ticks with the boat.
+pub fn only_a_full_stutter_breaks_a_ring(gaps: [Gap]) -> (Outward, List<Int>) {
+  claim are_broken_by(result.0.rings, result.1)
+
+  var boat = Outward(), strokes = List<Int>(), now = 0
+  for gap in gaps {
+    spec count = strokes.size
+
+    invariant are_broken_by(boat.rings, strokes)
+    invariant if count == 0 { boat.since_press >= recovery } else { boat.since_press == 0 }
+    invariant if count > 0 { boat.since_stroke == now - strokes[count - 1] }
+    invariant if count >= 2 {
+      boat.beat == strokes[count - 1] - strokes[count - 2]
+    } else {
+      boat.beat is none
+    }
+
+    coast(edit boat, gap)
+    now += gap.size
+    if strokes.is_empty() or gap.size >= recovery { strokes.push(now) }
+    boat.press()
+  }
+
+  (boat, strokes)
+}
+
+spec fn are_broken_by(rings: [Ring], strokes: [Int]) -> Bool {
+  rings.size == strokes.size and every i in 0..strokes.size {
+    rings[i].is_broken
+      == (i >= 2
+        and ((strokes[i] - strokes[i - 1]) - (strokes[i - 1] - strokes[i - 2])).abs() >= 17)
+  }
 }
 
 // A crew that hammers all the way never gets in a second stroke.
