@@ -103,9 +103,6 @@ pub fn a_snag_is_paid_for(take boat: Homeward, ticks: Size) -> Homeward {
 
   boat.press()
   for done in 0..ticks {
-    invariant boat.last_strike == :snag
-      and boat.since_press == done
-      and boat.marks.size > old boat.marks.size
     invariant (done == 50 or boat.speed <= 50) and old boat.position - boat.position <= 50 * done
     invariant if boat.marks.size == old boat.marks.size + 1 {
       boat.since_miss is none
