@@ -13,7 +13,7 @@ It needs Node 22.15 or later, and its page tests need Chromium. Stet's pages are
 
 - **Going out,** even strokes that are 0.45 to 0.8 s apart hold top speed, and strand your rival far away. Each gap is only compared with the last, so a beat that slides by up to 0.05 s a stroke stays even. A stutter costs up to 12% of your speed, or 25% if you rush it too. A press within 0.3 s of the last isn't a stroke. It clashes the paddles, which holds you to 75% until your next stroke.
 - **A full stutter leaves a broken ring.** That's a stroke whose gap differs from the last by 0.17 s or more, rushed or not. Gaps are between strokes, so the first two rings are always whole. A broken ring is jagged from the moment that it's made, but it's as wide as a whole one and has the same heart.
-- **The turn** comes after 14 to 22 s. The hyacinths slow and the water goes glassy, then the crowd rises, and then comes the title card, behind which both boats run on for 10 m. The lanes' cameras follow the boats, so watch the hyacinths in the close-up. On an upright phone it's at least a quarter of the screen's width, and covers no ring, boat, caption or control.
+- **The turn** comes after 14 to 22 s. The hyacinths slow and the water goes glassy, then the crowd rises, and then comes the title card, behind which both boats run on for 10 m. The lanes' cameras follow the boats, so watch the hyacinths in the close-up. On an upright phone, which is any window at least a third taller than it's wide, it's at least a quarter of the screen's width, and covers no ring, boat, caption or control.
 - **Coming home,** press as each ring meets the line that hangs from your prow. You see it coming for at least a second. Its bright heart keeps your speed, and a whole ring's rim costs a little. A broken ring's rim is a *snag*, which holds you to 50% for 0.5 s. Either way the ring counts as struck, and your next press replaces the penalty. A missed ring holds you to 45% for 1.5 s, and a splash in open water to 30% for a second, or until you strike a ring.
 - **The first boat over the line wins.** If both cross in the same 0.01 s, it's the one that's farther over. The result counts each crew's snags, and has a strip of the rings that it inherited, with a key.
 
@@ -21,20 +21,32 @@ A press is judged by when it was made, or by the latest frame if that's later. I
 
 Each race has a reel number, which seeds its turn. An address that ends in `?reel=9` starts from that reel. If your device asks for reduced motion, the film doesn't flicker or jump.
 
+## The stutter's gamble
+
+This is how often a stutter beats even strokes on reels 1 to 1,000, between computer crews that are equally good. The timing error is the standard deviation of a press coming home. site/src/rules/pilot.tests holds the game to these figures.
+
+| Going out | 25 ms | 40 ms | 65 ms |
+|-|-|-|-|
+| Gaps of 0.5 and 0.7 s by turns against 0.6 s, each off by 60% of that error, as a computer crew's are | 0.3% | 31.5% | 55.8% |
+| The same gaps, kept exactly | 0.5% | 37.9% | 71.9% |
+| The Trickster's random gaps against the Champion's even ones | 1.3% | 14.4% | 30.2% |
+
 ## The rules that it keeps
 
-The proofs are about site/src/rules, which knows nothing of the page, and about the sums that place a ring in the frame. They assume that no counter overflows and that memory doesn't run out. The keys, the browser's clock and all of the painting are only tested.
+The proofs are about site/src/rules, which knows nothing of the page, and about the sums that place a ring in the frame and size the close-up. They assume that no counter overflows and that memory doesn't run out. The keys, the browser's clock and all of the painting are only tested.
 
 | Rule | Proved | Only tested |
 |-|-|-|
 | Rings sit exactly where they were made | A stroke adds one ring, at the boat's position. Neither the passing of time nor the splice moves it. Its place in the frame is to scale with its distance from the camera, in a window of any shape. | The camera follows the boat, and rings are painted in those places, at 1280 by 720 and on three phone screens. |
+| A full stutter breaks its ring | However the key is pressed, a ring is broken exactly when its stroke's gap differs from the last by 0.17 s or more. That stroke costs at least 12%. No later press, tick or splice changes a ring. | On the three phones, a broken ring is jagged from its first frame, with a whole one's width and heart. The chart marks it too. |
+| A broken ring's rim snags | Both kinds of ring are struck over the same stretch, and are clean over the same heart. A strike is a snag exactly when it's on a broken ring's rim. If the key is then left alone, the boat makes 50% for 0.5 s, and less only if it misses a ring. | The boat then recovers, and the next press replaces the penalty. The result's count, marks and key. |
 | The boats trade places | Each starts home from just where its rival was, with its rival's rings, and can only strike them in reverse order. | They're shown in each other's lanes, with the right distances. |
-| The crews are treated alike | On either leg, a press reaches its own boat once and leaves the rival's alone, and a tick moves each boat once, just as they would a lone boat. Swapping the crews' presses swaps the result. Within a tick, it doesn't matter whose key comes first. | Each key and each side of the screen presses for the right crew, and the clock gives the same race at any frame rate from 4 a second up. The page keeps the focus, without which a key would lose the time of its press. |
-| Even strokes travel farthest | Even strokes hold top speed, and no way of pressing beats it. In a run without clashes, one uneven stroke falls short. | The percentages above. Between computer crews, a stutter is a fair gamble against a shaky rival and a poor one against a sure rival. |
-| Any rhythm can be matched | Whatever the rival did, a crew that presses as it reaches each ring, up to 35 ms off, strikes them all cleanly and comes home at top speed. It never needs two presses within 0.13 s. The first ring is at least 10 m off, which is a second at top speed, and in a window of any shape a ring's heart is inside the frame for the last 10 m. | A ring that's drawn under the prow is struck cleanly. On the three phones, a first ring is painted a second ahead, and no caption or control covers the rings that the test looks at. |
-| Each ring has to be struck | A ring that goes by holds the boat to at most 45% for 1.5 s, and no pressing shortens that, short of striking another ring. | How a press is judged by its distance from the heart. A lone splash never gets a boat home sooner than leaving the key alone. |
+| The crews are treated alike | On either leg, a press reaches its own boat once and leaves the rival's alone, and a tick moves each boat once, just as they would a lone boat. Swapping the crews' presses swaps the result. Within a tick, it doesn't matter whose key comes first. | Each key and each side of the screen presses for the right crew, and the clock gives the same race at any frame rate from 4 a second up. A key or a tap between two frames is judged by its own time. The page keeps the focus, without which a key would lose the time of its press. |
+| Even strokes travel farthest | Even strokes, with a steady or a sliding beat, break no ring and hold top speed, and no way of pressing beats it. In a run without clashes, one uneven stroke falls short. | The percentages above. Between computer crews, a stutter is a fair gamble against a shaky rival and a poor one against a sure rival. |
+| Any rhythm can be matched | Whatever the rival did, and however many rings it broke, a crew that presses as it reaches each ring, up to 35 ms off, strikes them all cleanly and comes home at top speed. It never needs two presses within 0.13 s. The first ring is at least 10 m off, which is a second at top speed, and in a window of any shape a ring's heart is inside the frame for the last 10 m. | A ring that's drawn under the prow is struck cleanly. On the three phones, a first ring is painted a second ahead, and no caption or control covers the rings that the test looks at. |
+| Each ring has to be struck | A ring that goes by holds the boat to at most 45% for 1.5 s, and no pressing shortens that, short of striking another ring. | The sizes of the heart and the rim, and which side is early. A lone splash never gets a boat home sooner than leaving the key alone. |
 | The turn is seeded | It comes 14 to 22 s after the drum. The reel alone settles when, and no pressing can move it. | All 9,999 reels keep their moments, by a checksum. On two of them, the page shows the card to within 5 ms. |
-| The turn shows in the water first | The current is slackening 4 s before the title card, has lost half its speed before anyone stands, and never picks up again. Until the finish, the distance that things have drifted is the sum of that current. | On reel 9, at 1280 by 720 with nobody rowing, the hyacinths in both lanes and the close-up slow with the current. The ripples fade and the reflection steadies and clears before the crowd rises. |
+| The turn shows in the water first | The current is slackening 4 s before the title card, has lost half its speed before anyone stands, and never picks up again. Until the finish, the distance that things have drifted is the sum of that current. An upright phone's close-up is sized at a quarter of its width or more. | On reel 9, at 1280 by 720 with nobody rowing, the hyacinths in both lanes and the close-up slow with the current. The ripples fade and the reflection steadies and clears before the crowd rises. With both crews at top speed, there and at 390 by 800, both lanes' ripples and reflections calm before the crowd rises and are glassy by the turn. The close-up slows at top speed too. On five upright phones it's painted at that size, clear of the rings, boats, captions and controls. |
 | Hammering loses to good timing | On any reel, a crew that hammers all through either leg loses the race to good timing by at least 90 m, whatever it does on the other leg. No way of pressing at all beats good timing that starts on the drum, and just two presses under 0.3 s apart, anywhere on either leg, lose to it. Hammering makes just one stroke going out. From the first moment of the trip home, it strikes no ring, and makes at most a third of top speed. | Hammering at a fixed gap of up to 0.33 s loses to computer crews, whose timing is imperfect. A leg of bursts with rests between them loses to the Champion by a boat's length. |
 | The first boat home wins | There's a result in the first 0.01 s tick that leaves a boat on or over the line, and the winner is then ahead of the other. Nothing changes the race after that. | The result's figures, and the tally of wins. |
 | Everything reads without sound | Nothing. | Each kind of press, and a missed ring, is answered with a word. |
