@@ -17,7 +17,25 @@ It needs Node 22.15 or later, and its page tests need Chromium. Stet's pages are
 - **Coming home,** press as each ring meets the line that hangs from your prow. You see it coming for at least a second. Its bright heart keeps your speed, and a whole ring's rim costs a little. A broken ring's rim is a *snag*, which holds you to 50% for 0.5 s. Either way the ring counts as struck, and your next press replaces the penalty. A missed ring holds you to 45% for 1.5 s, and a splash in open water to 30% for a second, or until you strike a ring.
 - **The first boat over the line wins.** If both cross in the same 0.01 s, it's the one that's farther over. The result counts each crew's snags, and has a strip of the rings that it inherited, with a key.
 
-A press is judged by when it was made, or by the latest frame if that's later. If the browser stalls for over 0.3 s, the race waits for it. Leaving the window pauses a race, and only the pause's own buttons or a fresh Escape end a pause.
+A press, or letting go, is judged by when it was made, or by the latest frame if that's later. A pause begins at the latest frame or press. If the browser stalls for over 0.3 s, the race waits for it. Leaving the window pauses a race, and only the pause's own buttons or a fresh Escape end a pause.
+
+### The festival
+
+A festival is three nights, with one race each, on consecutive reels: dusk, the lantern floats, and the full moon.
+
+- **Winning a race earns two lanterns,** and a dead heat earns one each. Calling the turn earns one more.
+- **The most lanterns wins,** and then the most races. If both are level, the festival is shared. It ends after the second night if nothing in the third could change its winner. "Another festival" begins from the next reel, and reel 1 follows reel 9,999.
+- **The titles show the festivals that you've won and lost** against each computer crew, which the browser keeps. One counts as its last race finishes. Shared, abandoned and two-player festivals don't count.
+
+### Calling the turn
+
+- **Going out, keep your key or finger down for 0.5 s after a press.** The call is made as that half second ends, which must be before the title card. The press is a stroke or a clash as usual, and holding does nothing to the boat. A hold that begins less than 5 s after the drum does nothing.
+- **A pennant climbs from 0.25 s,** and flies at the call. Until then, letting go, pressing again or pausing cancels the hold. A second press begins a hold of its own, which only that key or finger can let go of.
+- **Only the race's first call counts.** It's right if the current has begun to slacken, which is less than 5 s before the turn, and the caller gets the lantern. Otherwise it's a false alarm, and the rival gets it. If nobody calls, or both first call in the same 0.01 s, nobody does.
+- **The title card gives the verdict,** and nothing does before it. It rounds to a tenth of a second, so "5.0 s ahead" can be either.
+- **Computer crews call too,** at a moment that the reel settles, without missing a stroke. The Champion calls 2.5 to 3.5 s before the turn, and the Ferryman 0.5 to 1.5 s before it. The Trickster guesses, 12 to 18 s after the drum, and so is sometimes too late to call at all. A pause doesn't cancel their holds, or you could rob them of every call.
+
+### Reels
 
 Each race has a reel number, which seeds its turn. An address that ends in `?reel=9` starts from that reel. If your device asks for reduced motion, the film doesn't flicker or jump.
 
