@@ -1,4 +1,5 @@
 // A race as it's shown: this turns the browser's milliseconds into ticks, and lets the pilots row.
+import ./calling { Calling, Pennant, Verdict }
 import ./crew { Crew }
 import ./pilot { Pilot }
 import ./race { Race, countdown }
@@ -14,6 +15,8 @@ pub type Screening {
   pub readonly since_finish: Int = 0,
   // How many millimeters the current has carried things since the film began.
   pub readonly drift: Int = 0,
+  // This is private, so the page can only learn of a call by its pennant, and then its verdict.
+  calling: Calling = Calling(),
   pilots: List<Pilot>,
   spare_ms: F64 = 0.0,
 }
@@ -52,6 +55,7 @@ fn Screening.tick(edit self) {
   if @race.scene() == :finished { @since_finish += 1 }
   @drift += @race.river.current(@now())
   @race.tick()
+  @calling.tick(@race)
 }
 
 fn let_pilots_row(edit pilots: [Pilot], edit race: Race) {
@@ -79,10 +83,20 @@ pub fn Screening.is_over(self) -> Bool { @since_finish >= 2 * second }
 
 pub fn Screening.is_piloted(self, crew: Crew) -> Bool { @pilots.any(pilot => pilot.crew == crew) }
 
-// A person presses a crew's key.
+// A person presses a crew's key, and holds it until `let_go`.
 pub fn Screening.press(edit self, crew: Crew) {
-  if not @is_piloted(crew) { @race.press(crew) }
+  if @is_piloted(crew) { return }
+  @race.press(crew)
+  @calling.hold(crew, @race)
 }
+
+pub fn Screening.let_go(edit self, crew: Crew) {
+  if not @is_piloted(crew) { @calling.let_go(crew) }
+}
+
+pub fn Screening.pennant(self, crew: Crew) -> Pennant { @calling.pennant(crew, @race) }
+
+pub fn Screening.verdict(self) -> Verdict? { @calling.verdict(@race) }
 
 // The film's time, in ticks since the starting drum.
 pub fn Screening.now(self) -> Int { @race.now + @since_finish }
