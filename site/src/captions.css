@@ -41,6 +41,18 @@ p {
   font-weight: bold;
 }
 
+/* This stands over the pennant that picture/pennant.stet draws, far above the rings. */
+.cry {
+  right: calc(100% - var(--boat-x) - 330 * var(--unit));
+  bottom: calc(15.3% + 150 * var(--unit));
+  padding: 0 0.5em;
+  border: 1px solid var(--soot);
+  background: var(--silver);
+  color: var(--soot);
+  font-style: italic;
+  font-weight: bold;
+}
+
 .advice {
   top: 34%;
   left: 50%;

@@ -61,6 +61,9 @@ view Lane(lane: Crew) {
     if call(race, crew) is some((word, age)) and age < 60 {
       <p class="call" style.opacity={min(2.0 - F64(age) / 30.0, 1.0)}>{word}</p>
     }
+    if game.screening.pennant(crew) == :flying {
+      <p class="cry" role="status">"Calls the turn!"</p>
+    }
     if race.ticks_to_start() is not none and not game.screening.is_piloted(crew) {
       <p class="advice">
         if race.home is none {

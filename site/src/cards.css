@@ -39,8 +39,11 @@
 
 .intertitle .title-card {
   justify-content: center;
+  gap: 0.5em;
   font-size: calc(42 * var(--unit));
 }
+
+.intertitle .verdict { font-size: max(0.8em, 14px); text-wrap: balance }
 
 h1 { font-size: 2.45em }
 b { font-variant: small-caps; letter-spacing: 0.04em }
@@ -65,6 +68,13 @@ b { font-variant: small-caps; letter-spacing: 0.04em }
 
 .skipper { flex-direction: column; gap: 0; font-size: 0.92em }
 .skipper small { color: var(--pewter); font-size: 0.9em; font-style: italic }
+
+/* The two stand side by side if the card is wide enough. */
+.records {
+  display: grid;
+  grid-template-columns: repeat(auto-fit, minmax(min(16em, 100%), 1fr));
+  gap: inherit;
+}
 
 .record h3 {
   display: flex;

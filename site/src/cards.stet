@@ -5,6 +5,7 @@ import ./rules/homeward { Homeward, Strike }
 import ./rules/pilot { Skipper }
 import ./rules/race { Race }
 import ./rules/units { whole_meters }
+import ./wording { announce }
 
 table introduce(skipper: Skipper) -> (Str, Str) {
   :ferryman  => ("The Ferryman", "easy-going")
@@ -24,11 +25,16 @@ pub view Cards() {
         <Lotus/>
         <h2>"The river turns!"</h2>
         <p class="aside" lang="fr">"Le fleuve change de sens !"</p>
+        <Verdict/>
       </div>
     </div>
   } else if @is_over {
     <Result race={game.screening.race}/>
   }
+}
+
+view Verdict() {
+  if game.screening.verdict() is some(verdict) { <p class="verdict">{announce(verdict)}</p> }
 }
 
 view Lotus() {
@@ -89,11 +95,13 @@ view Result(race: Race) {
         <h2>"A dead heat"</h2>
       }
     </div>
-    <Lotus/>
+    <Verdict/>
     if race.home is some(home) {
-      for crew in Crew.all {
-        <Record crew={crew} rowed_out={race.out.of(crew).position} boat={home.of(crew)}/>
-      }
+      <div class="records">
+        for crew in Crew.all {
+          <Record crew={crew} rowed_out={race.out.of(crew).position} boat={home.of(crew)}/>
+        }
+      </div>
       <Legend/>
     }
     <div class="choices">

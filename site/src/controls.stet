@@ -1,7 +1,7 @@
 // The ways of playing: keys, fingers, and stopping for a while.
 import icons { Icon }
 import widgets/dialog
-import ./game
+import ./game { Grip }
 import ./rules/crew { Crew }
 import ./sound
 
@@ -13,8 +13,16 @@ pub fn hear_key(event: KeyEvent) {
     game.pause()
   } else if crew_for(event) is some(crew) {
     event.prevent_default()
-    game.press(crew, event.time_stamp)
+    game.press(crew, grip_of(event), event.time_stamp)
   }
+}
+
+// This is heard whatever else is down, since a hold that nobody let go of would make a call.
+pub fn hear_key_up(event: KeyEvent) { game.let_go(grip_of(event), event.time_stamp) }
+
+// A key's letter can change while it's down, but its place can't.
+fn grip_of(event: KeyEvent) -> Grip {
+  :key(if event.code.is_empty() { event.key.upper_ascii() } else { event.code })
 }
 
 // The key's place counts as well as its letter, since a Khmer keyboard has no A or L.
@@ -34,7 +42,16 @@ pub view Pads() {
   <div class="pads">
     for crew in Crew.all {
       if game.screening.is_piloted(crew) { continue }
-      <div class="pad pad-{crew.name}" on.pointerdown={game.press(crew, event.time_stamp)}>
+
+      // Hearing its moves keeps a pointer with this pad, wherever it's let go.
+      <div
+        class="pad pad-{crew.name}"
+        on.pointerdown={game.press(crew, :pointer(event.id), event.time_stamp)}
+        on.pointermove={}
+        on.pointerup={game.let_go(:pointer(event.id), event.time_stamp)}
+        on.pointercancel={game.let_go(:pointer(event.id), event.time_stamp)}
+        on.contextmenu={event.prevent_default()}
+      >
         <span class="crew-{crew.name}">{crew.key}</span>
       </div>
     }

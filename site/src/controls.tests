@@ -1,5 +1,5 @@
 import test_tabs { BrowserTab, css, wait }
-import ./playing { begin_race, open_phone, open_titles, row }
+import ./playing { SlowFrames, begin_race, open_phone, open_titles, row }
 import ./projector { Frames }
 
 with test_tabs
@@ -37,19 +37,9 @@ test "once a race has begun, its keys are timed from when they were pressed" {
   expect hears_keys_on_time(tab)
 }
 
-type FourFramesASecond { last: F64? = none }
-
-FourFramesASecond is Frames {
-  fn is_shown(edit self, time: F64) -> Bool {
-    if @last is some(last) and time - last < 250.0 { return false }
-    @last = time
-    true
-  }
-}
-
 // Presses that were judged at the frame before would be 0.5 or 0.75 s apart.
 test "at four frames a second, ten presses 0.6 s apart are all even, by either pad or key"
-    with Frames = FourFramesASecond {} {
+    with Frames = SlowFrames {} {
   set_time_limit(3m)
   is_touch = each(true, false)
   tab = open_phone(390, 800)

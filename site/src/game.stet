@@ -11,6 +11,9 @@ const longest_stall = 300.0
 // Behind the opening titles, the computer races itself.
 pub type Mode = titles | racing | paused
 
+// What a press was made with.
+pub type Grip = key(Text) | pointer(Int)
+
 pub var mode = Mode.titles
 pub var screening = demonstration()
 pub var wins = Both { naga: 0, hamsa: 0 }
@@ -22,6 +25,12 @@ var rival: Skipper? = none
 
 // The time on the browser's clock that the race has been run up to.
 var shown_until: F64? = none
+
+// How much more of a stall the race will run through, before the next frame or press.
+var stall_left = longest_stall
+
+// Each crew's latest press, which is the only one that it can be holding.
+var grips: Both<Grip?> = Both { naga: none, hamsa: none }
 
 fn any_reel() -> Reel { 1 + Random.below(last_reel) }
 
@@ -51,7 +60,9 @@ fn begin_race(reel: Reel) {
 }
 
 pub fn pause() {
-  if @is_under_way { @mode = :paused }
+  if not @is_under_way { return }
+  @mode = :paused
+  for crew in Crew.all { @screening.let_go(crew) }
 }
 
 pub fn resume() {
@@ -59,12 +70,19 @@ pub fn resume() {
 }
 
 pub fn run_until(time: F64) {
+  catch_up(time)
+  @stall_left = longest_stall
+}
+
+fn catch_up(time: F64) {
   from = @shown_until else time
   @shown_until = max(from, time)
   if @mode == :paused { return }
 
   was_undecided = @screening.race.outcome() is none
-  @screening.advance((time - from).clamp(0.0, longest_stall))
+  ms = (time - from).clamp(0.0, @stall_left)
+  @stall_left -= ms
+  @screening.advance(ms)
   if @mode == :titles {
     if @screening.is_over() { @screening = demonstration() }
     @screening.skip_to_rowing()
@@ -74,8 +92,19 @@ pub fn run_until(time: F64) {
 }
 
 // A press is judged at the time when it happened, and not at the frame before.
-pub fn press(crew: Crew, time: F64) {
+pub fn press(crew: Crew, grip: Grip, time: F64) {
   if @mode != :racing { return }
   run_until(time)
   @screening.press(crew)
+  @grips.of(crew) = grip
+}
+
+// So is letting go. That doesn't end a stall, or a hold's length would change the race.
+pub fn let_go(grip: Grip, time: F64) {
+  if @mode != :racing { return }
+  for crew in Crew.all {
+    if @grips.of(crew) != grip { continue }
+    catch_up(time)
+    @screening.let_go(crew)
+  }
 }

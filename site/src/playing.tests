@@ -1,5 +1,6 @@
 // Helpers for the page tests. They play reel 9, on which the river turns after 14.02 s.
 import test_tabs { BrowserTab, open_blank_tab, role, wait }
+import ./projector { Frames }
 
 // Where each boat's strokes land, in a full-size window.
 pub const boat_x = 691.0
@@ -50,4 +51,22 @@ pub fn tone_at(tab: BrowserTab, x: F64, y: F64) -> Int {
 pub fn has_ring(tab: BrowserTab, waterline: F64, meters: F64) -> Bool {
   x = boat_x - 32.0 * meters
   tone_at(tab, x - 9.0, waterline) > 230 and tone_at(tab, x + 9.0, waterline) > 230
+}
+
+// This shows a frame only after a gap, in milliseconds, so that a test can press between two.
+pub data SlowFrames { gap: F64 = 250.0, last: F64? = none }
+
+pub SlowFrames is Frames {
+  fn is_shown(edit self, time: F64) -> Bool {
+    if @last is some(last) and time - last < @gap { return false }
+    @last = time
+    true
+  }
+}
+
+// Keeps a key down for this many milliseconds.
+pub fn hold(tab: BrowserTab, key: Str, ms: Int) {
+  tab.key_down(key)
+  wait(Duration.from_ms(ms))
+  tab.key_up(key)
 }

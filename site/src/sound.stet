@@ -1,4 +1,4 @@
-// The accompaniment: a drum for each crew, and a gong. It only echoes what the picture shows.
+// The accompaniment: a drum for each crew, a bell and a gong. It only echoes what the picture shows.
 import browser
 import storage
 import ./game
@@ -11,6 +11,7 @@ table Instrument | pitch: F64 | bend: F64 | seconds: F64 | volume: F64 {
   low_drum       | 170.0      | 0.4       | 0.3          | 0.4
   high_drum      | 330.0      | 0.55      | 0.2          | 0.28
   woodblock      | 880.0      | 0.9       | 0.08         | 0.15
+  bell           | 1175.0     | 0.99      | 1.2          | 0.15
   gong           | 196.0      | 0.98      | 3.0          | 0.25
 }
 
@@ -24,6 +25,7 @@ pub fn toggle() { @setting.set(not @is_on) }
 
 live scene = game.screening.race.scene()
 live count = game.screening.race.ticks_to_start()?.ceil_div(second)
+live is_called = Crew.all.any(crew => game.screening.pennant(crew) == :flying)
 live naga_beats = beats(game.screening.race, :naga)
 live hamsa_beats = beats(game.screening.race, :hamsa)
 
@@ -42,6 +44,12 @@ task mark_scene {
   restart on @scene
 
   if @scene is :outward | :title_card | :homeward | :finished { play(:gong) }
+}
+
+task ring_for_call {
+  restart on @is_called
+
+  if @is_called { play(:bell) }
 }
 
 task drum_for_naga {

@@ -10,6 +10,7 @@ import ./floats
 import ./guides
 import ./hyacinths { CloseUp }
 import ./ink { Pen, at, ease, fill, silver }
+import ./pennant
 import ./rings
 import ./screen { Screen, band_height, margin }
 import ./shot { Shot }
@@ -83,5 +84,9 @@ fn Film.draw_frame(self, shot: Shot, screening: Screening) {
   guides.draw_finish_line(pen, shot)
   rings.draw(pen, shot, screening.race)
   guides.draw(pen, shot, screening.race)
+  at(pen, shot.boat_x(), shot.waterline(), () => {
+    pennant.draw(pen, screening.pennant(shot.lane), shot.seconds)
+  })
+
   boat.draw(pen, shot, screening.race)
 }
