@@ -1,7 +1,8 @@
 // These call the turn on the page. On reel 9, the title card shows from 14.02 s to 16.02 s.
 import test_tabs { BrowserTab, becomes_true, css, wait }
 import ./playing {
-  SlowFrames, begin_race, boat_x, hold, lower_waterline, open_phone, tone_at, upper_waterline,
+  SlowFrames, begin_race, boat_x, hold, lower_waterline, open_phone, open_titles, tone_at,
+  upper_waterline,
 }
 import ./projector { Frames }
 import ./rules/crew { Crew }
@@ -196,4 +197,21 @@ test "a pennant climbs on the holder's boat and flies at the call, when the riva
   wait(130ms)
   expect cloth(tab, lower_waterline) == [(10, 124), (55, 124)] and cloth(tab, upper_waterline) == []
   expect callers(tab) == [:hamsa]
+}
+
+test "the Champion calls on the page, and a pause doesn't rob it" {
+  set_time_limit(3m)
+  tab = open_titles()
+  tab.click("The Champion")
+
+  // It calls at 11.28 s, so two of these pauses are during its hold.
+  wait(13_250ms)
+  for _ in 0..6 {
+    tab.press("escape")
+    tab.press("escape")
+    wait(250ms)
+  }
+
+  expect callers(tab) == [:hamsa]
+  expect next_verdict(tab) == "The White Hamsa called 2.7 s ahead, and gets the lantern."
 }

@@ -4,7 +4,7 @@ import ./crew { Crew }
 import ./homeward { Homeward }
 import ./outward { Outward }
 import ./race { Race }
-import ./river { Reel }
+import ./river { Reel, River }
 import ./units { recovery, top_speed }
 
 // A skipper aims for gaps between the shortest and the longest, and is typically off by `error`.
@@ -20,6 +20,8 @@ const quickest_press = 14
 
 pub type Pilot {
   pub readonly crew: Crew,
+  // The tick at which it means to call the turn.
+  pub readonly calls_at: Int,
   skipper: Skipper,
   rng: Rng,
   next_gap: Int = recovery,
@@ -28,7 +30,22 @@ pub type Pilot {
 }
 
 pub fn Pilot.new(crew: Crew, skipper: Skipper, reel: Reel) -> Pilot {
-  Pilot { crew, skipper, rng: random.stream(reel, Int(crew)) }
+  Pilot {
+    crew,
+    calls_at: plan_call(crew, skipper, reel),
+    skipper,
+    rng: random.stream(reel, Int(crew)),
+  }
+}
+
+// This has random numbers of its own, which neither the rowing nor the turn draws on.
+fn plan_call(crew: Crew, skipper: Skipper, reel: Reel) -> Int {
+  var rng = random.stream(reel, Crew.all.size + Int(crew))
+  match skipper {
+    :ferryman => River(reel).turns_at - rng.between(50, 150)
+    :trickster => rng.between(1200, 1800)
+    :champion => River(reel).turns_at - rng.between(250, 350)
+  }
 }
 
 // Whether the pilot presses its key in this tick.

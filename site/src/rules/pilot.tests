@@ -145,3 +145,23 @@ fn aims_for(reel: Reel, skipper: Skipper, gap: Int) -> List<Int> {
 
   aims
 }
+
+// Over every reel whose turn is in this range, the least and the greatest tick of a skipper's
+// call, and then of how far ahead of the turn that is.
+fn calls(skipper: Skipper, from: Int = 1400, to: Int = 2200) -> ((Int?, Int?), (Int?, Int?)) {
+  var moments = List<Int>(), leads = List<Int>()
+  for reel in 1..=9999 {
+    (turn, call) = (River(reel).turns_at, Pilot(:hamsa, skipper, reel).calls_at)
+    if not (from <= turn <= to) { continue }
+    moments.push(call)
+    leads.push(turn - call)
+  }
+
+  ((moments.min(), moments.max()), (leads.min(), leads.max()))
+}
+
+test "the champion and the ferryman call by the turn, and the trickster's guess ignores it" {
+  expect calls(:champion).1 == (250, 350) and calls(:ferryman).1 == (50, 150)
+  expect calls(:trickster, to: 1800).0 == (1200, 1800)
+  expect calls(:trickster, from: 1800).0 == (1200, 1800)
+}

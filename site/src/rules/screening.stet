@@ -1,5 +1,5 @@
 // A race as it's shown: this turns the browser's milliseconds into ticks, and lets the pilots row.
-import ./calling { Calling, Pennant, Verdict }
+import ./calling { Calling, Pennant, Verdict, hold_length }
 import ./crew { Crew }
 import ./pilot { Pilot }
 import ./race { Race, countdown }
@@ -52,6 +52,7 @@ fn Screening.tick(edit self) {
   claim @now() == old @now() + 1 and @race.river == old @race.river
 
   let_pilots_row(edit @pilots, edit @race)
+  let_pilots_call(@pilots, edit @calling, @race)
   if @race.scene() == :finished { @since_finish += 1 }
   @drift += @race.river.current(@now())
   @race.tick()
@@ -64,6 +65,13 @@ fn let_pilots_row(edit pilots: [Pilot], edit race: Race) {
 
   for edit pilot in pilots {
     if pilot.presses(race) { race.press(pilot.crew) }
+  }
+}
+
+// A pilot's hold is apart from its strokes, which neither begin nor cancel it.
+fn let_pilots_call(pilots: [Pilot], edit calling: Calling, race: Race) {
+  for pilot in pilots {
+    if race.now == pilot.calls_at - hold_length { calling.hold(pilot.crew, race) }
   }
 }
 

@@ -1,3 +1,5 @@
+import ./pilot { Skipper }
+
 type FrameMs = Int where 1 <= it <= 250
 
 test "a race comes out the same at any frame rate" (reel: Reel, frame_ms: FrameMs) {
@@ -7,6 +9,7 @@ test "a race comes out the same at any frame rate" (reel: Reel, frame_ms: FrameM
   whole.advance(F64(frames * frame_ms))
   for _ in 0..frames { framed.advance(F64(frame_ms)) }
   expect framed.race == whole.race and framed.now() == whole.now()
+  expect framed.verdict() == whole.verdict()
 }
 
 test "a person can't work a pilot's key" {
@@ -48,4 +51,68 @@ test "things drift less in each of the five seconds before the turn, and then dr
   }
 
   expect drifted == [2000, 1754, 1354, 954, 554, 154, -150, -550]
+}
+
+// The checksum is from before there were any calls.
+test "computer crews row just as they did before they could call" {
+  set_time_limit(3m)
+  var checksum = 0
+  for skipper in Skipper.all {
+    for reel in 1..=200 {
+      var screening = Screening(reel, [Pilot(:naga, :ferryman, reel), Pilot(:hamsa, skipper, reel)])
+      screening.advance(90_000.0)
+      race = screening.race
+      rings = race.out.hamsa.rings.sum(ring => ring.position)
+      checksum += reel * (race.now + race.position(:naga) + rings)
+    }
+  }
+
+  expect checksum == 164_006_403_262
+}
+
+test "a computer crew calls at its moment, with the same pennant, and nobody can let go for it" (
+  reel: Reel,
+  skipper: Skipper,
+) {
+  pilot = Pilot(:hamsa, skipper, reel)
+  var screening = Screening(reel, [pilot])
+  ahead = screening.race.river.turns_at - pilot.calls_at
+  while screening.verdict() is none {
+    left = pilot.calls_at - screening.now()
+    expected: Pennant = if left > 25 {
+      :down
+    } else if left > 0 {
+      :climbing(100 - 4 * left)
+    } else {
+      :flying
+    }
+
+    expect screening.pennant(:hamsa) == expected
+    screening.let_go(:hamsa)
+    screening.advance(10.0)
+  }
+
+  expect screening.verdict()
+    == if ahead <= 0 {
+      :uncalled
+    } else if ahead < 500 {
+      :right(:hamsa, ahead)
+    } else {
+      :false_alarm(:hamsa, ahead)
+    }
+}
+
+test "a player can call before a computer crew, with it, or too late" {
+  pilot = Pilot(:hamsa, :champion, 9)
+  ahead = 1402 - pilot.calls_at
+  (lag, verdict) = each(
+    (-1, Verdict.right(:naga, ahead + 1)),
+    (0, Verdict.together(ahead)),
+    (1, Verdict.right(:hamsa, ahead)),
+  )
+  var screening = Screening(9, [pilot])
+  screening.advance(10.0 * F64(300 + pilot.calls_at - 50 + lag))
+  screening.press(:naga)
+  screening.advance(5000.0)
+  expect screening.verdict() == verdict
 }
