@@ -1,5 +1,5 @@
 // These read pixels from the canvas, to check that the picture shows what happened.
-import test_tabs { BrowserTab, css, wait }
+import test_tabs { BrowserTab, becomes_true, css, wait }
 import ./playing { begin_race, boat_x, has_ring, lower_waterline, row, tone_at, upper_waterline }
 
 with test_tabs
@@ -141,4 +141,26 @@ test "a ring that's drawn under the prow is struck cleanly, and goes out" {
   expect tab.is_visible("Clean!")
   expect has_ring(tab, upper_waterline, 3.1)
   expect tone_at(tab, boat_x + 32.0 * 1.9, upper_waterline + 14.0) < 200
+}
+
+// The tones across the letter on a lane's flag.
+fn letter(tab: BrowserTab, waterline: F64) -> List<Int> {
+  List.filled_by(
+    72,
+    i => tone_at(tab, boat_x + 188.0 + F64(i / 3), waterline - 64.0 - 7.0 * F64(i % 3)),
+  )
+}
+
+test "the winners' raised paddles don't cover the letter on their flag" {
+  set_time_limit(3m)
+  tab = begin_race()
+
+  // Nobody rows, so it's a dead heat, and both crews cheer.
+  wait(20s)
+  tab.resize(1280, 720)
+  wait(250ms)
+  rowing = [upper_waterline, lower_waterline].map(y => letter(tab, y))
+  expect rowing.all(tones => tones.has(5) and tones.has(240))
+  expect becomes_true(10s, () => tab.is_visible("A dead heat"))
+  expect [upper_waterline, lower_waterline].map(y => letter(tab, y)) == rowing
 }

@@ -28,7 +28,7 @@ pub fn draw(pen: Pen, shot: Shot, race: Race) {
   pose = Pose.of(race, crew)
   tone = tone_of(crew)
   at(pen, shot.boat_x(), shot.waterline(), () => {
-    draw_flag(pen, crew, shot.seconds)
+    stroke(pen, silver(0.7), 2.0, () => line(pen, length / 2.0, -10.0, length / 2.0, -104.0))
     if race.home is not none { pen.transform(-1, 0, 0, 1, length, 0) }
     draw_reflection(pen, tone)
     at(pen, 0.0, (shot.seconds * 2.3).sin(), () => {
@@ -41,17 +41,20 @@ pub fn draw(pen: Pen, shot: Shot, race: Race) {
 
     draw_bow_wave(pen, shot)
   })
+
+  // The flag comes last, so that raised paddles go behind it.
+  at(pen, shot.boat_x(), shot.waterline(), () => draw_flag(pen, crew, shot.seconds))
 }
 
 // The flag bears the crew's key, so that a player can find their boat again after the splice.
 fn draw_flag(pen: Pen, crew: Crew, seconds: F64) {
   at(pen, length / 2.0, 0.0, () => {
     flutter = 3.0 * (seconds * 7.0).sin()
-    stroke(pen, silver(0.7), 2.0, () => line(pen, 0.0, -10.0, 0.0, -104.0))
     flag = Path2D("M-18-98H18Q{18.0 + flutter}-80 18-62L0-54-18-62Q{flutter - 18.0}-80-18-98Z")
     pen.fill_style = silver(tone_of(crew))
     pen.fill(flag)
     pen.stroke_style = silver(tone_of(crew.rival()))
+    pen.line_width = 2
     pen.stroke(flag)
     write(pen, crew.key, 0.0, -77.0, 28, silver(tone_of(crew.rival())))
   })
