@@ -25,6 +25,9 @@ p {
   border: 1px solid;
 }
 
+/* This leaves room for Pause and Sound, at the size that they are for a finger. */
+.lane-naga .nameplate { max-width: calc(100% - 88 * var(--unit) - 100px) }
+
 .nameplate strong {
   margin-right: 0.4em;
   font-variant: small-caps;

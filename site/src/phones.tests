@@ -1,7 +1,7 @@
 // These play by touch on small screens, which lay the picture out differently.
 import math { tau }
 import test_tabs { BoundingBox, BrowserTab, css, wait }
-import ./playing { open_phone, tone_at }
+import ./playing { open_phone, open_titles, row, tone_at }
 import ./rules/crew { Crew }
 
 with test_tabs
@@ -187,5 +187,28 @@ test "on an upright phone, the close-up is a quarter of the width and covers not
     wait(pause)
     expect_large_close_ups(tab)
     expect tab.count(css(".countdown")) == countdowns
+  }
+}
+
+test "in a narrow window of any height, no control covers a nameplate" {
+  set_time_limit(3m)
+  is_touch = each(true, false)
+  tab = if is_touch { open_phone(320, 454) } else { open_titles() }
+  if not is_touch { tab.click("Two players") }
+
+  // The longest nameplate is the Hamsa's, once the Naga has stranded it in the upper lane.
+  wait(3s)
+  row(tab, "a", List.filled(28, 500))
+  wait(4s)
+  expect tab.texts(css(".lane-naga .nameplate")) == ["White Hamsa 153 m from home"]
+  for (width, height) in [
+    (320, 568), (320, 454), (320, 400), (320, 256), (280, 653), (360, 640), (568, 260),
+  ] {
+    tab.resize(width, height)
+    for plate in tab.bounding_boxes(css(".nameplate")) {
+      expect not tab.bounding_boxes(css("button")).any(button => button.overlaps(plate))
+    }
+
+    expect not tab.overflows_horizontally(css(".lane-naga .nameplate"))
   }
 }
