@@ -7,7 +7,12 @@
   width: min(30em, 100% - 16px);
   max-height: calc(100% - 12px);
   overflow-y: auto;
+  gap: 0.6em;
 }
+
+/* The last result has the most to say. */
+.billing.finale { font-size: max(16 * var(--unit), 14px) }
+.finale h2 { font-size: 1.65em }
 
 /* If the main button were out of view, its focus would scroll the card's heading away. */
 .billing > :is(.primary, :has(.primary)) {
@@ -19,6 +24,10 @@
 
 @media (min-aspect-ratio: 3 / 2) and (min-height: 480px) {
   .billing { left: 27% }
+}
+
+@media (max-width: 479px) {
+  .record br { display: none }
 }
 
 /* A phone that's on its side has no height to spare. */
@@ -69,12 +78,26 @@ b { font-variant: small-caps; letter-spacing: 0.04em }
 .skipper { flex-direction: column; gap: 0; font-size: 0.92em }
 .skipper small { color: var(--pewter); font-size: 0.9em; font-style: italic }
 
-/* The two stand side by side if the card is wide enough. */
-.records {
+/* These stand side by side if the card is wide enough. */
+.halves {
   display: grid;
   grid-template-columns: repeat(auto-fit, minmax(min(16em, 100%), 1fr));
   gap: inherit;
 }
+
+.nights { width: 100%; margin: 0; font-size: 0.9em; line-height: 1.25 }
+
+.nights :is(th, td) {
+  height: auto;
+  padding: 0.05em 0.2em;
+  border-color: #333437;
+  color: inherit;
+  font: inherit;
+  text-align: center;
+}
+
+.nights th { color: var(--pewter); font-style: italic }
+.nights th:first-child { text-align: start }
 
 .record h3 {
   display: flex;

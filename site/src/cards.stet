@@ -1,11 +1,12 @@
 // The title cards: the opening titles, the announcement of the turn, and the result.
 import ./game
 import ./rules/crew { Crew }
+import ./rules/festival { Festival, Night, Score }
 import ./rules/homeward { Homeward, Strike }
 import ./rules/pilot { Skipper }
 import ./rules/race { Race }
 import ./rules/units { whole_meters }
-import ./wording { announce }
+import ./wording
 
 table introduce(skipper: Skipper) -> (Str, Str) {
   :ferryman  => ("The Ferryman", "easy-going")
@@ -29,12 +30,14 @@ pub view Cards() {
       </div>
     </div>
   } else if @is_over {
-    <Result race={game.screening.race}/>
+    <Result race={game.screening.race} festival={game.festival}/>
   }
 }
 
 view Verdict() {
-  if game.screening.verdict() is some(verdict) { <p class="verdict">{announce(verdict)}</p> }
+  if game.screening.verdict() is some(verdict) {
+    <p class="verdict">{wording.announce(verdict)}</p>
+  }
 }
 
 view Lotus() {
@@ -66,14 +69,14 @@ view Titles() {
       <b>"Race home "</b>
       "from wherever your rival got to, striking each of their rings as you reach it."
     </p>
-    <button class="primary" aria-label="Two players" autofocus on.click={game.begin_match(none)}>
+    <button class="primary" aria-label="Two players" autofocus on.click={game.begin_festival(none)}>
       "Two players" <kbd>{Crew.naga.key}</kbd> "and" <kbd>{Crew.hamsa.key}</kbd>
     </button>
     <p class="aside">"or row alone, against"</p>
     <div class="choices">
       for skipper in Skipper.all {
         (name, manner) = introduce(skipper)
-        <button class="skipper" aria-label={name} on.click={game.begin_match(skipper)}>
+        <button class="skipper" aria-label={name} on.click={game.begin_festival(skipper)}>
           {name} <small>{manner}</small>
         </button>
       }
@@ -81,23 +84,37 @@ view Titles() {
   </section>
 }
 
-view Result(race: Race) {
-  <section class="title-card billing" aria-label="The result">
-    <p class="kicker">"End of reel {race.river.reel}"</p>
+view Result(race: Race, festival: Festival) {
+  outcome = race.outcome() else return
+
+  <section
+    class="title-card billing"
+    class.finale={festival.outcome() is not none}
+    aria-label="The result"
+  >
+    <p class="kicker">
+      "Night {festival.night().number} · " <span>"End of reel {race.river.reel}"</span>
+    </p>
     <div role="alert">
-      if race.outcome() is some(:won(winner)) {
-        margin = whole_meters(race.position(winner.rival()))
+      if festival.outcome() is some(crown) {
+        <h2>{wording.crown(crown)}</h2>
+        <p class="aside">{wording.final_score(festival, crown)}</p>
+      } else if outcome is :won(winner) {
         <h2>"The {winner.title} wins"</h2>
-        <p class="aside">
-          if margin == 0 { "by a whisker" } else { "by {margin} m" }
-        </p>
+        <p class="aside">{wording.margin(race, winner)}</p>
       } else {
         <h2>"A dead heat"</h2>
       }
     </div>
-    <Verdict/>
+    <div class="halves">
+      if festival.outcome() is not none { <Nights scores={festival.earlier + [festival.tonight]}/> }
+      <div>
+        <p class="prize">{wording.prize(race, outcome, festival.outcome() is not none)}</p>
+        <Verdict/>
+      </div>
+    </div>
     if race.home is some(home) {
-      <div class="records">
+      <div class="halves">
         for crew in Crew.all {
           <Record crew={crew} rowed_out={race.out.of(crew).position} boat={home.of(crew)}/>
         }
@@ -105,10 +122,37 @@ view Result(race: Race) {
       <Legend/>
     }
     <div class="choices">
-      <button class="primary" autofocus on.click={game.race_again()}>"Race again"</button>
+      <button class="primary" autofocus on.click={game.go_on()}>
+        if festival.outcome() is none { "Next night" } else { "Another festival" }
+      </button>
       <button on.click={game.show_titles()}>"Back to the titles"</button>
     </div>
   </section>
+}
+
+// Who took each night's race and its call's lantern, and the lanterns that each crew earned by
+// them.
+view Nights(scores: List<Score>) {
+  <table class="nights">
+    <thead>
+      <tr>
+        for heading in ["Night", "Race", "Call"] { <th scope="col">{heading}</th> }
+        for crew in Crew.all { <th scope="col">{crew.short}</th> }
+      </tr>
+    </thead>
+    <tbody>
+      for index, score in scores key index {
+        <tr>
+          <th scope="row">{Night.all[index].title}</th>
+          <td>
+            if score.outcome is some(:won(crew)) { {crew.short} } else { "Dead heat" }
+          </td>
+          <td>{score.verdict?.lantern()?.short else "Nobody"}</td>
+          for crew in Crew.all { <td>{score.lanterns(crew)}</td> }
+        </tr>
+      }
+    </tbody>
+  </table>
 }
 
 // How one crew did, over a picture of the rhythm that it inherited.
@@ -118,7 +162,7 @@ view Record(crew: Crew, rowed_out: Int, boat: Homeward) {
 
   <div class="record">
     <h3 class="crew-{crew.name}">
-      {crew.title} <span>" {game.wins.of(crew).with_noun("win", "wins")}"</span>
+      {crew.title} <span>" {game.festival.lanterns(crew).with_noun("lantern", "lanterns")}"</span>
     </h3>
     <svg class="rhythm" viewBox="0 -11 480 22" aria-hidden="true">
       for index, ring in boat.rings key index {

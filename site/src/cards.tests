@@ -1,5 +1,5 @@
 import test_tabs { BrowserTab, becomes_true, css, role, wait }
-import ./playing { begin_race, open_phone, open_titles, row }
+import ./playing { begin_race, is_on_card, open_phone, open_titles, row }
 
 with test_tabs
 
@@ -30,8 +30,8 @@ test "a whole race is announced, scored and followed by another" {
   wait(2s)
   expect tab.texts(css("h2")) == ["The Black Naga wins"]
   expect tab.texts(css(".record")) == [
-    "Black Naga 1 win Stranded its rival 153 m out. Struck 2 of 3 rings, 1 cleanly, with 0 snags and 0 splashes.",
-    "White Hamsa 0 wins Stranded its rival 50 m out. Struck 0 of 28 rings, 0 cleanly, with 0 snags and 0 splashes.",
+    "Black Naga 2 lanterns Stranded its rival 153 m out. Struck 2 of 3 rings, 1 cleanly, with 0 snags and 0 splashes.",
+    "White Hamsa 0 lanterns Stranded its rival 50 m out. Struck 0 of 28 rings, 0 cleanly, with 0 snags and 0 splashes.",
   ]
   expect [".ring-clean", ".ring-early", "ellipse"].map(ring => tab.count(css(".rhythm {ring}")))
     == [1, 1, 31]
@@ -67,7 +67,7 @@ test "the result counts each crew's snags, marks them on its strip, and has a ke
   naga = [10_800, 11_500, 12_000, 12_700, 13_200, 14_000, 20_960]
   hamsa = [12_800, 13_300, 14_000, 20_960, 22_140, 22_810]
   play(tab, naga.map(time => (time, Text("a"))) + hamsa.map(time => (time, Text("l"))))
-  expect becomes_true(15s, () => tab.is_visible("Race again"))
+  expect becomes_true(15s, () => tab.is_visible("Next night"))
   expect tab.texts(css(".record p")) == [
     "Stranded its rival 63 m out. Struck 1 of 3 rings, 0 cleanly, with 1 snag and 0 splashes.",
     "Stranded its rival 47 m out. Struck 3 of 6 rings, 1 cleanly, with 2 snags and 0 splashes.",
@@ -94,37 +94,17 @@ test "the result counts each crew's snags, marks them on its strip, and has a ke
 }
 
 // The crew with this key makes the race's only stroke, which strands its rival a little farther
-// out. This returns the two crews' wins.
-fn win_lazily(tab: BrowserTab, key: Str) -> List<Text> {
+// out.
+fn win_lazily(tab: BrowserTab, key: Str) {
   row(tab, key, [24_000])
-  expect becomes_true(15s, () => tab.is_visible("Race again"))
-  tab.texts(css(".record h3 span"))
-}
-
-test "wins add up over a match, and a new match starts from nothing" {
-  set_time_limit(5m)
-  tab = begin_race()
-  expect win_lazily(tab, "l") == ["0 wins", "1 win"]
-  tab.click("Race again")
-  wait(3500ms)
-  expect win_lazily(tab, "l") == ["0 wins", "2 wins"] and tab.is_visible("End of reel 10")
-  tab.click("Back to the titles")
-  tab.click("Two players")
-  wait(29s)
-  expect tab.is_visible("A dead heat") and tab.texts(css(".record h3 span")) == ["0 wins", "0 wins"]
-}
-
-// Whether all of this is inside the card, and hasn't been scrolled out of it.
-fn is_on_card(tab: BrowserTab, target: Str) -> Bool {
-  (card, box) = (tab.bounding_box(css(".billing")), tab.bounding_box(target))
-  card.y <= box.y and box.y + box.height <= card.y + card.height
+  expect becomes_true(15s, () => tab.is_visible("Next night"))
 }
 
 test "a small phone that's on its side shows who won" {
   set_time_limit(3m)
   tab = begin_race()
   tab.resize(568, 260)
-  _ = win_lazily(tab, "a")
+  win_lazily(tab, "a")
   expect is_on_card(tab, css("h2", text: "The Black Naga wins"))
 }
 
@@ -137,9 +117,9 @@ test "in a window too small for it, each card opens with its heading and its mai
   expect is_on_card(tab, css("h1")) and is_on_card(tab, "Two players")
   tab.press("enter")
   wait(3s)
-  _ = win_lazily(tab, "a")
-  expect is_on_card(tab, css("h2")) and is_on_card(tab, "Race again")
-  expect not tab.bounding_box(css("h2")).overlaps(tab.bounding_box("Race again"))
+  win_lazily(tab, "a")
+  expect is_on_card(tab, css("h2")) and is_on_card(tab, "Next night")
+  expect not tab.bounding_box(css("h2")).overlaps(tab.bounding_box("Next night"))
 }
 
 test "against the computer, the Hamsa rows by itself and only the player is given advice" {

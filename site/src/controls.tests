@@ -96,7 +96,7 @@ test "keys keep their times after every way into a race, and after a click on an
       }
 
       wait(29s)
-      tab.click("Race again")
+      tab.click("Next night")
     },
   )
 }

@@ -1,6 +1,7 @@
-// The page's state: who is playing, the race that's showing, and the clock that runs it.
+// The page's state: who is playing, the festival, the race that's showing, and its clock.
 import router
 import ./rules/crew { Both, Crew }
+import ./rules/festival { Festival, Score }
 import ./rules/pilot { Pilot, Skipper }
 import ./rules/river { Reel, last_reel }
 import ./rules/screening { Screening }
@@ -16,7 +17,7 @@ pub type Grip = key(Text) | pointer(Int)
 
 pub var mode = Mode.titles
 pub var screening = demonstration()
-pub var wins = Both { naga: 0, hamsa: 0 }
+pub var festival = Festival(1)
 
 pub live is_under_way = @mode != :titles and @screening.race.outcome() is none
 
@@ -45,13 +46,16 @@ pub fn show_titles() {
 }
 
 // An address such as /?reel=9 chooses the first reel.
-pub fn begin_match(skipper: Skipper?) {
+pub fn begin_festival(skipper: Skipper?) {
   @rival = skipper
-  @wins = Both { naga: 0, hamsa: 0 }
-  begin_race(Reel.of(router.query("reel")?.to_int() else 0) else any_reel())
+  @festival = Festival(Reel.of(router.query("reel")?.to_int() else 0) else any_reel())
+  begin_race(@festival.reel)
 }
 
-pub fn race_again() { begin_race(@screening.race.river.reel % last_reel + 1) }
+pub fn go_on() {
+  @festival.go_on()
+  begin_race(@festival.reel)
+}
 
 fn begin_race(reel: Reel) {
   @mode = :racing
@@ -79,15 +83,14 @@ fn catch_up(time: F64) {
   @shown_until = max(from, time)
   if @mode == :paused { return }
 
-  was_undecided = @screening.race.outcome() is none
   ms = (time - from).clamp(0.0, @stall_left)
   @stall_left -= ms
   @screening.advance(ms)
   if @mode == :titles {
     if @screening.is_over() { @screening = demonstration() }
     @screening.skip_to_rowing()
-  } else if was_undecided and @screening.race.outcome() is some(:won(winner)) {
-    @wins.of(winner) += 1
+  } else {
+    _ = @festival.follow(Score { outcome: @screening.race.outcome(), verdict: @screening.verdict() })
   }
 }
 

@@ -1,5 +1,5 @@
 // Helpers for the page tests. They play reel 9, on which the river turns after 14.02 s.
-import test_tabs { BrowserTab, open_blank_tab, role, wait }
+import test_tabs { BrowserTab, becomes_true, css, open_blank_tab, role, wait }
 import ./projector { Frames }
 
 // Where each boat's strokes land, in a full-size window.
@@ -69,4 +69,24 @@ pub fn hold(tab: BrowserTab, key: Str, ms: Int) {
   tab.key_down(key)
   wait(Duration.from_ms(ms))
   tab.key_up(key)
+}
+
+// Plays a night for two, from its first countdown to its result. Both crews stroke at 5 s, and the
+// one with the key `winner` rows on. If one holds that stroke, it's a false alarm on any reel.
+pub fn play_night(tab: BrowserTab, winner: Str? = none, false_caller: Str? = none) {
+  wait(8s)
+  for key in ["a", "l"] {
+    if false_caller == key { tab.key_down(key) } else { tab.press(key) }
+  }
+
+  wait(1s)
+  if false_caller is some(key) { tab.key_up(key) }
+  if winner is some(key) { row(tab, key, List.filled(6, 750)) }
+  expect becomes_true(40s, () => tab.is_visible("Back to the titles"))
+}
+
+// Whether all of this is inside the card, and hasn't been scrolled out of it.
+pub fn is_on_card(tab: BrowserTab, target: Str) -> Bool {
+  (card, box) = (tab.bounding_box(css(".billing")), tab.bounding_box(target))
+  card.y <= box.y and box.y + box.height <= card.y + card.height
 }

@@ -1,9 +1,9 @@
 // The two crews. Each has a lane of the river, which goes by the name of the crew that rows out in
 // it.
 
-pub table Crew | title: Str    | key: Str {
-  naga         | "Black Naga"  | "A"
-  hamsa        | "White Hamsa" | "L"
+pub table Crew | title: Str    | short: Str | key: Str {
+  naga         | "Black Naga"  | "Naga" | "A"
+  hamsa        | "White Hamsa" | "Hamsa" | "L"
 }
 
 pub table Crew.rival(self) -> Crew {
