@@ -177,7 +177,7 @@ test "letting go doesn't hurry a race that's waiting for a stalled browser"
 fn cloth(tab: BrowserTab, waterline: F64) -> List<(Int, Int)> {
   [(10, 50), (10, 85), (10, 124), (55, 124)].filter(((back, up)) => {
     [-3.0, 0.0, 3.0].all(
-      off => tone_at(tab, boat_x + 316.0 - F64(back) + off, waterline - F64(up) + off) == 250
+      off => tone_at(tab, boat_x + 152.0 - F64(back) + off, waterline - F64(up) + off) == 250
     )
   })
 }

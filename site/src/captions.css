@@ -18,15 +18,37 @@ p {
   line-height: 1.3;
 }
 
-.nameplate {
+.plaque {
+  position: absolute;
   top: 0.6em;
   left: calc(44 * var(--unit));
+  display: flex;
+  flex-wrap: wrap;
+  align-items: start;
+  gap: 2px;
+}
+
+/* This leaves room for Pause and Sound, at the size that they are for a finger. */
+.lane-naga .plaque { max-width: calc(100% - 88 * var(--unit) - 100px) }
+
+.plaque p {
+  position: static;
   padding: 0.15em 0.7em;
   border: 1px solid;
 }
 
-/* This leaves room for Pause and Sound, at the size that they are for a finger. */
-.lane-naga .nameplate { max-width: calc(100% - 88 * var(--unit) - 100px) }
+.standing { display: flex; gap: inherit }
+.night { background: var(--soot); font-style: italic }
+.lanterns { font-weight: bold }
+.lanterns span { font-weight: normal }
+
+.lanterns svg {
+  display: inline;
+  height: 1.15em;
+  margin-right: 0.25em;
+  fill: currentcolor;
+  vertical-align: -0.2em;
+}
 
 .nameplate strong {
   margin-right: 0.4em;
@@ -46,7 +68,7 @@ p {
 
 /* This stands over the pennant that picture/pennant.stet draws, far above the rings. */
 .cry {
-  right: calc(100% - var(--boat-x) - 330 * var(--unit));
+  right: calc(100% - var(--boat-x) - 166 * var(--unit));
   bottom: calc(15.3% + 150 * var(--unit));
   padding: 0 0.5em;
   border: 1px solid var(--soot);
@@ -85,13 +107,32 @@ p {
   pointer-events: none;
 }
 
+/* A narrow window has two short rows, with the advice below them. */
+@media (max-width: 559px), (orientation: portrait) {
+  .plaque p { padding: 0 0.3em; line-height: 1.25 }
+  .plaque .nameplate { width: 8.9em; padding-block: 2px }
+  .nameplate strong { display: block; margin: 0 }
+  .standing { flex-direction: column }
+  .lanterns span { font-size: 0 }
+}
+
+@media (max-width: 319px) {
+  .standing { flex-direction: row }
+}
+
+/* There's no room over the pennant here, but going out there's no ring under a boat. */
+@media (max-height: 319px) {
+  .cry { right: auto; bottom: 0; left: calc(var(--boat-x) + 44 * var(--unit)) }
+}
+
 @media (orientation: portrait) {
+  .advice { top: max(34%, 6em) }
   .countdown { left: 68% }
 }
 
 /* These keep clear of an upright phone's large close-up, which picture/hyacinths.stet places. */
 @media (max-aspect-ratio: 3 / 4) {
   .countdown { top: calc(50% + 24 * var(--unit) + 7px); left: 33%; translate: -50% -100% }
-  .lane-hamsa .nameplate { max-width: calc(530 * var(--unit)) }
+  .lane-hamsa .plaque { max-width: calc(530 * var(--unit)) }
   .lane-hamsa .advice { top: max(34%, 124 * var(--unit) + 2.2em) }
 }

@@ -53,11 +53,17 @@ view Lane(lane: Crew) {
   crew = race.crew_in(lane)
 
   <section class="lane lane-{lane.name}" aria-label={crew.title}>
-    <p class="nameplate crew-{crew.name}">
-      <strong>{crew.title}</strong>
-      " {whole_meters(race.position(crew))} m "
-      if race.home is none { "out" } else { "from home" }
-    </p>
+    <div class="plaque">
+      <p class="nameplate crew-{crew.name}">
+        <strong>{crew.title}</strong>
+        " {whole_meters(race.position(crew))} m "
+        if race.home is none { "out" } else { "from home" }
+      </p>
+      <div class="standing">
+        <Lanterns crew={crew}/>
+        if lane == :naga { <p class="night">"Night {game.festival.night().number}"</p> }
+      </div>
+    </div>
     if call(race, crew) is some((word, age)) and age < 60 {
       <p class="call" style.opacity={min(2.0 - F64(age) / 30.0, 1.0)}>{word}</p>
     }
@@ -74,4 +80,16 @@ view Lane(lane: Crew) {
       </p>
     }
   </section>
+}
+
+view Lanterns(crew: Crew) {
+  count = game.festival.lanterns(crew)
+
+  <p class="lanterns crew-{crew.name}">
+    <svg viewBox="-8 -10 16 22" aria-hidden="true">
+      <path d="M-4-10H4V-8H-4ZM-4-7H4C9-5 9 3 4 5H-4C-9 3-9-5-4-7ZM-4 6H4V8H1L2 12H-2L-1 8H-4Z"/>
+    </svg>
+    {count}
+    <span>if count == 1 { " lantern" } else { " lanterns" }</span>
+  </p>
 }

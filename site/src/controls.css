@@ -11,7 +11,7 @@
 @media (pointer: coarse) {
   .pad span {
     position: absolute;
-    top: 65%;
+    top: max(65%, 50% + 24 * var(--unit) + 33px);
     display: grid;
     place-items: center;
     width: 56px;
@@ -25,6 +25,11 @@
 
 @media (orientation: portrait) {
   .pad span { top: 74% }
+}
+
+/* Here there's only just room between the lower nameplate and the rings. */
+@media (pointer: coarse) and (max-width: 559px) and (max-height: 399px) and (orientation: landscape) {
+  .pad span { top: calc(50% + 24 * var(--unit) + 48px); width: 32px; height: 32px; font-size: 16px }
 }
 
 .pad-naga span { left: 20px }

@@ -15,6 +15,9 @@ fn headlines(tab: BrowserTab) -> List<Text> {
   tab.texts(css(".kicker, [role=alert] > *, .record h3 span, .primary"))
 }
 
+// What's in view while racing, from the upper lane down.
+fn standing(tab: BrowserTab) -> List<Text> { tab.texts(css(".standing p")) }
+
 fn sources(tab: BrowserTab) -> List<Text> { tab.texts(css(".prize, .verdict")) }
 
 fn nights(tab: BrowserTab) -> List<Text> {
@@ -35,11 +38,17 @@ test "a right call and a dead heat make it 2 lanterns to 1" {
     }
 
     wait(50ms)
+    if stroke < 23 {
+      expect standing(tab) == ["0 lanterns", "Night 1", "0 lanterns"]
+    }
   }
 
   // It's 14.4 s. The trip home begins at 20.02 s, 12.2 m from the last of 24 rings.
   expect sources(tab) == ["The Black Naga called 3.3 s ahead, and gets the lantern."]
   wait(6840ms)
+
+  // The lanterns have changed lanes with their crews.
+  expect standing(tab) == ["0 lanterns", "Night 1", "1 lantern"]
   for _ in 0..24 {
     tab.press("a")
     row(tab, "l", [600])
@@ -77,6 +86,7 @@ test "a festival is won from 4 to 2 down, and another follows on the next reel" 
   ]
 
   tab.click("Next night")
+  expect standing(tab) == ["4 lanterns", "Night 3", "2 lanterns"]
   play_night(tab, winner: "l", false_caller: "a")
   expect headlines(tab) == [
     "Night 3 · End of reel 11", "The White Hamsa wins the festival", "by 5 lanterns to 4",
@@ -99,6 +109,7 @@ test "a festival is won from 4 to 2 down, and another follows on the next reel" 
 
   tab.resize(410, 360)
   tab.click("Another festival")
+  expect standing(tab) == ["0 lanterns", "Night 1", "0 lanterns"]
   play_night(tab)
   expect headlines(tab)
     == ["Night 1 · End of reel 12", "A dead heat", "1 lantern", "1 lantern", "Next night"]

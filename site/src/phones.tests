@@ -1,7 +1,7 @@
 // These play by touch on small screens, which lay the picture out differently.
 import math { tau }
 import test_tabs { BoundingBox, BrowserTab, css, wait }
-import ./playing { open_phone, open_titles, row, tone_at }
+import ./playing { hold, open_phone, open_titles, row, tone_at }
 import ./rules/crew { Crew }
 
 with test_tabs
@@ -190,25 +190,51 @@ test "on an upright phone, the close-up is a quarter of the width and covers not
   }
 }
 
-test "in a narrow window of any height, no control covers a nameplate" {
-  set_time_limit(3m)
-  is_touch = each(true, false)
-  tab = if is_touch { open_phone(320, 454) } else { open_titles() }
-  if not is_touch { tab.click("Two players") }
+const cramped: List<(Int, Int)> = [
+  (320, 568), (320, 454), (320, 400), (320, 256), (280, 653), (360, 640), (568, 260), (600, 620),
+]
 
-  // The longest nameplate is the Hamsa's, once the Naga has stranded it in the upper lane.
-  wait(3s)
-  row(tab, "a", List.filled(28, 500))
-  wait(4s)
-  expect tab.texts(css(".lane-naga .nameplate")) == ["White Hamsa 153 m from home"]
-  for (width, height) in [
-    (320, 568), (320, 454), (320, 400), (320, 256), (280, 653), (360, 640), (568, 260),
-  ] {
+// No control or other caption covers any of these, and they're clear of the rings behind each boat.
+fn expect_in_the_clear(tab: BrowserTab, captions: Str, count: Int) {
+  for (width, height) in cramped {
     tab.resize(width, height)
-    for plate in tab.bounding_boxes(css(".nameplate")) {
-      expect not tab.bounding_boxes(css("button")).any(button => button.overlaps(plate))
+    unit = min(F64(width) / 820.0, F64(height) / 720.0)
+    lane = F64(height) / 2.0 - 24.0 * unit
+    stern = min(0.54 * F64(width), F64(width) - 440.0 * unit)
+    rings = [lane, F64(height)].map(bottom => BoundingBox {
+      x: 0.0,
+      y: bottom - 0.153 * lane - 27.0 * unit,
+      width: stern + 40.0 * unit,
+      height: 54.0 * unit,
+    })
+
+    others = tab.bounding_boxes(css("button, .pad span, .plaque p, .cry"))
+    boxes = tab.bounding_boxes(css(captions))
+    expect boxes.size == count
+    for box in boxes {
+      expect others.filter(other => other.overlaps(box)) == [box]
+      expect not rings.any(row => row.overlaps(box))
+      expect box.x >= 0.0 and box.x + box.width <= F64(width)
     }
 
     expect not tab.overflows_horizontally(css(".lane-naga .nameplate"))
   }
+}
+
+test "in a cramped window, the nameplates, lanterns, night and calls are all in the clear" {
+  set_time_limit(3m)
+  is_touch = each(true, false)
+  tab = if is_touch { open_phone(320, 454) } else { open_titles() }
+  if not is_touch { tab.click("Two players") }
+  wait(3s)
+  row(tab, "a", List.filled(24, 500))
+  tab.key_down("l")
+  hold(tab, "a", 500)
+  row(tab, "a", [500, 500, 500])
+  expect_in_the_clear(tab, ".plaque p, .cry", 7)
+
+  // The longest nameplate is the Hamsa's, once the Naga has stranded it in the upper lane.
+  wait(4s)
+  expect tab.texts(css(".lane-naga .nameplate")) == ["White Hamsa 153 m from home"]
+  expect_in_the_clear(tab, ".plaque p", 5)
 }

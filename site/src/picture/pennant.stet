@@ -3,7 +3,8 @@ import browser
 import /site/src/rules/calling { Pennant }
 import ./ink { Pen, at, line, mix, silver, stroke }
 
-const mast_x = 316.0
+// Any nearer the bow, and a phone's right thumb would hide it.
+const mast_x = 152.0
 const mast_top = -142.0
 
 pub fn draw(pen: Pen, pennant: Pennant, seconds: F64) {
