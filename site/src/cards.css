@@ -76,6 +76,7 @@ b { font-variant: small-caps; letter-spacing: 0.04em }
 }
 
 .skipper { flex-direction: column; gap: 0; font-size: 0.92em }
+.skipper span { font-size: 0.9em }
 .skipper small { color: var(--pewter); font-size: 0.9em; font-style: italic }
 
 /* These stand side by side if the card is wide enough. */

@@ -1,5 +1,6 @@
 // The title cards: the opening titles, the announcement of the turn, and the result.
 import ./game
+import ./history { Tally }
 import ./rules/crew { Crew }
 import ./rules/festival { Festival, Night, Score }
 import ./rules/homeward { Homeward, Strike }
@@ -74,14 +75,22 @@ view Titles() {
     </button>
     <p class="aside">"or row alone, against"</p>
     <div class="choices">
-      for skipper in Skipper.all {
-        (name, manner) = introduce(skipper)
-        <button class="skipper" aria-label={name} on.click={game.begin_festival(skipper)}>
-          {name} <small>{manner}</small>
-        </button>
-      }
+      for skipper in Skipper.all { <Rival skipper={skipper}/> }
     </div>
   </section>
+}
+
+view Rival(skipper: Skipper) {
+  (name, manner) = introduce(skipper)
+  tally = history.against(skipper)
+  tally_id: HtmlName? = if tally == Tally {} { none } else { "tally-{skipper.name}" }
+
+  <button class="skipper" aria-label={name} aria-describedby={tally_id} on.click={game.begin_festival(skipper)}>
+    {name} <small>{manner}</small>
+    if tally_id is not none {
+      <span id="tally-{skipper.name}" title="Your festivals against this crew">"{tally.won} won, {tally.lost} lost"</span>
+    }
+  </button>
 }
 
 view Result(race: Race, festival: Festival) {

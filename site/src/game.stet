@@ -1,5 +1,6 @@
 // The page's state: who is playing, the festival, the race that's showing, and its clock.
 import router
+import ./history
 import ./rules/crew { Both, Crew }
 import ./rules/festival { Festival, Score }
 import ./rules/pilot { Pilot, Skipper }
@@ -90,7 +91,10 @@ fn catch_up(time: F64) {
     if @screening.is_over() { @screening = demonstration() }
     @screening.skip_to_rowing()
   } else {
-    _ = @festival.follow(Score { outcome: @screening.race.outcome(), verdict: @screening.verdict() })
+    score = Score { outcome: @screening.race.outcome(), verdict: @screening.verdict() }
+    if @festival.follow(score) is some(outcome) and @rival is some(skipper) {
+      history.count_festival(skipper, outcome)
+    }
   }
 }
 
