@@ -30,10 +30,21 @@
   .record br { display: none }
 }
 
+/* The opening titles give up their trimmings before any of their words. */
+@media (max-height: 639px), (max-width: 359px) {
+  .billing.opening { gap: 0.35em; padding: 1.5em }
+  .opening .lotus { display: none }
+  .opening h1 { font-size: 1.9em }
+  .opening .primary { margin-block: 0.25em }
+}
+
 /* A phone that's on its side has no height to spare. */
 @media (max-height: 479px) {
   .billing { width: min(50em, 100% - 16px); gap: 0.4em; padding-block: 1.5em }
   .billing .lotus, .record br { display: none }
+  .billing.opening { gap: 0.25em; line-height: 1.25 }
+  .opening .kicker { display: none }
+  .opening .skipper { padding-block: 0.2em; line-height: 1.15 }
   .billing .rhythm { margin-block: 0 }
   .billing [role="alert"] > * { display: inline-block; padding-inline: 0.2em }
 }
@@ -75,7 +86,8 @@ b { font-variant: small-caps; letter-spacing: 0.04em }
   stroke-width: 1.2;
 }
 
-.skipper { flex-direction: column; gap: 0; font-size: 0.92em }
+.skipper { flex-direction: column; gap: 0; min-width: 0; font-size: 0.92em; white-space: normal }
+.title-card .skipper { padding-inline: 0.15em }
 .skipper span { font-size: 0.9em }
 .skipper small { color: var(--pewter); font-size: 0.9em; font-style: italic }
 

@@ -53,7 +53,7 @@ view Lotus() {
 }
 
 view Titles() {
-  <section class="title-card billing" aria-label="Opening titles">
+  <section class="title-card billing opening" aria-label="Opening titles">
     <p class="kicker">"The Water Festival · Phnom Penh"</p>
     <h1>"When the River Turns"</h1>
     <Lotus/>
@@ -70,6 +70,11 @@ view Titles() {
       <b>"Race home "</b>
       "from wherever your rival got to, striking each of their rings as you reach it."
     </p>
+    <p>
+      <b>"Win lanterns "</b>
+      "over three nights: two for a race, and one for calling the turn first. "
+      "To call, press and hold once the water slackens. Too soon, and your rival gets it."
+    </p>
     <button class="primary" aria-label="Two players" autofocus on.click={game.begin_festival(none)}>
       "Two players" <kbd>{Crew.naga.key}</kbd> "and" <kbd>{Crew.hamsa.key}</kbd>
     </button>
@@ -85,10 +90,17 @@ view Rival(skipper: Skipper) {
   tally = history.against(skipper)
   tally_id: HtmlName? = if tally == Tally {} { none } else { "tally-{skipper.name}" }
 
-  <button class="skipper" aria-label={name} aria-describedby={tally_id} on.click={game.begin_festival(skipper)}>
+  <button
+    class="skipper"
+    aria-label={name}
+    aria-describedby={tally_id}
+    on.click={game.begin_festival(skipper)}
+  >
     {name} <small>{manner}</small>
     if tally_id is not none {
-      <span id="tally-{skipper.name}" title="Your festivals against this crew">"{tally.won} won, {tally.lost} lost"</span>
+      <span id="tally-{skipper.name}" title="Your festivals against this crew">
+        "{tally.won} won, {tally.lost} lost"
+      </span>
     }
   </button>
 }

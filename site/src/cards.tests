@@ -159,3 +159,30 @@ test "an address with a reel that doesn't exist still starts a race" {
     expect tab.texts(role(:timer)) == ["3"]
   }
 }
+
+test "the opening titles explain lanterns and calling, and fit a phone with every tally showing" {
+  set_time_limit(3m)
+  tab = open_phone(360, 640)
+  tally = `{"won":12,"lost":34}`
+  tab.store(
+    :local,
+    "festivals",
+    "\{\"ferryman\":{tally},\"trickster\":{tally},\"champion\":{tally}}",
+  )
+  tab.reload()
+  expect tab.texts(css(".skipper span")) == List.filled(3, Text("12 won, 34 lost"))
+  for words in [
+    "three nights: two for a race, and one for calling the turn",
+    "To call, press and hold",
+  ] {
+    expect tab.has_text(css(".billing"), words)
+  }
+
+  for (width, height) in [
+    (360, 640), (390, 800), (375, 553), (320, 568), (280, 653), (740, 340), (1280, 720),
+  ] {
+    tab.resize(width, height)
+    expect is_on_card(tab, css("h1")) and is_on_card(tab, "The Champion")
+    expect not tab.overflows_horizontally(css(".billing"))
+  }
+}
