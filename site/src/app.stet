@@ -10,7 +10,12 @@ with Frames = EveryFrame {}
 view Page() {
   // The tabindex keeps the focus here when a card's button goes. A key that's pressed while nothing
   // has the focus is still heard, but loses the time of its press.
-  <main class="dark" tabindex="-1" on.keydown={controls.hear_key(event)} on.keyup={controls.hear_key_up(event)}>
+  <main
+    class="dark"
+    tabindex="-1"
+    on.keydown={controls.hear_key(event)}
+    on.keyup={controls.hear_key_up(event)}
+  >
     <Picture/>
     if game.mode != :titles and not game.screening.is_over() { <Captions/> }
     if game.is_under_way { <Pads/> }

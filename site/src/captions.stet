@@ -90,6 +90,8 @@ view Lanterns(crew: Crew) {
       <path d="M-4-10H4V-8H-4ZM-4-7H4C9-5 9 3 4 5H-4C-9 3-9-5-4-7ZM-4 6H4V8H1L2 12H-2L-1 8H-4Z"/>
     </svg>
     {count}
-    <span>if count == 1 { " lantern" } else { " lanterns" }</span>
+    <span>
+      if count == 1 { " lantern" } else { " lanterns" }
+    </span>
   </p>
 }

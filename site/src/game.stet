@@ -2,7 +2,7 @@
 import router
 import ./history
 import ./rules/crew { Both, Crew }
-import ./rules/festival { Festival, Score }
+import ./rules/festival { Festival, Night, Score }
 import ./rules/pilot { Pilot, Skipper }
 import ./rules/river { Reel, last_reel }
 import ./rules/screening { Screening }
@@ -20,6 +20,7 @@ pub var mode = Mode.titles
 pub var screening = demonstration()
 pub var festival = Festival(1)
 
+pub live night: Night = if @mode == :titles { :floats } else { @festival.night() }
 pub live is_under_way = @mode != :titles and @screening.race.outcome() is none
 
 // Who rows the Hamsa, unless it's a second player.

@@ -1,6 +1,9 @@
 // These read pixels from the canvas, to check that the picture shows what happened.
 import test_tabs { BrowserTab, becomes_true, css, wait }
-import ./playing { begin_race, boat_x, has_ring, lower_waterline, row, tone_at, upper_waterline }
+import ./playing {
+  begin_night, begin_race, boat_x, has_ring, lower_waterline, row, tone_at, upper_waterline,
+}
+import ./rules/festival { Night }
 
 with test_tabs
 
@@ -118,8 +121,8 @@ fn crowd_tone(tab: BrowserTab) -> Int {
 }
 
 test "the crowd is still sitting when the water has slackened, and rises before the turn" {
-  set_time_limit(3m)
-  tab = begin_race(is_full_size: true)
+  set_time_limit(8m)
+  tab = begin_night(each(Night.dusk, Night.floats, Night.moon))
   sitting = crowd_tone(tab)
   wait(11_750ms)
   expect crowd_tone(tab) - sitting < 15
@@ -163,4 +166,30 @@ test "the winners' raised paddles don't cover the letter on their flag" {
   expect rowing.all(tones => tones.has(5) and tones.has(240))
   expect becomes_true(10s, () => tab.is_visible("A dead heat"))
   expect [upper_waterline, lower_waterline].map(y => letter(tab, y)) == rowing
+}
+
+// The tones at 58 points along a line across the frame, from the darkest to the brightest.
+fn tones_along(tab: BrowserTab, y: F64) -> List<Int> {
+  List.filled_by(58, i => tone_at(tab, 60.0 + 17.0 * F64(i), y)).sorted()
+}
+
+test "each night has its own sky and bank, and rings stand out from the water on all three" {
+  set_time_limit(8m)
+  (night, sky, has_moon) =
+    each((Night.dusk, 170, false), (Night.floats, 20, false), (Night.moon, 80, true))
+  tab = begin_night(night)
+  row(tab, "a", [500, 500, 500])
+  for top in [0.0, 384.0] { expect (tones_along(tab, top + 30.0)[29] - sky).abs() <= 25 }
+  expect (tone_at(tab, 896.0, 20.0) == 250 and tone_at(tab, 896.0, 4.0) < 190) == has_moon
+
+  // Only the floats have lamps at the water's edge.
+  lamps =
+    List.filled_by(300, i => tone_at(tab, 60.0 + 2.0 * F64(i), 174.0)).count(tone => tone > 235)
+  expect (lamps >= 10) == (night == :floats)
+
+  places = [2.5, 5.0, 7.5, 10.0, 12.5, 15.0]
+  expect places.filter(meters => has_ring(tab, upper_waterline, meters)) == [5.0, 10.0, 15.0]
+
+  // The water mirrors a little of the sky, but stays about a fifth as bright as a heart.
+  expect (tones_along(tab, lower_waterline + 20.0)[29] - 50).abs() <= 10
 }

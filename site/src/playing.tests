@@ -1,6 +1,7 @@
 // Helpers for the page tests. They play reel 9, on which the river turns after 14.02 s.
 import test_tabs { BrowserTab, becomes_true, css, open_blank_tab, role, wait }
 import ./projector { Frames }
+import ./rules/festival { Night }
 
 // Where each boat's strokes land, in a full-size window.
 pub const boat_x = 691.0
@@ -32,6 +33,27 @@ pub fn begin_race(is_full_size: Bool = false) -> BrowserTab {
   tab = open_titles(is_full_size: is_full_size)
   tab.click("Two players")
   wait(3s)
+  tab
+}
+
+// This plays any earlier nights in a tiny window, so that this one falls on reel 9. It returns as
+// its first countdown ends, at 1280 by 720 or on a phone that's 390 by 800.
+pub fn begin_night(night: Night, is_phone: Bool = false) -> BrowserTab {
+  tab = open_blank_tab()
+  if is_phone { tab.add_touch_screen() }
+  tab.resize(100, 100)
+  tab.set_frame_rate(4)
+  tab.visit("/?reel={10 - night.number}")
+  for _ in 1..night.number {
+    tab.press("enter")
+    wait(37s)
+  }
+
+  if is_phone { tab.resize(390, 800, pixel_ratio: 2.0) } else { tab.resize(1280, 720) }
+  wait(250ms)
+  tab.press("enter")
+  wait(3s)
+  expect tab.texts(css(".night")) == ["Night {night.number}"]
   tab
 }
 

@@ -33,7 +33,7 @@ fn project(canvas: HTMLCanvasElement) {
     time = await Window.next_frame()
     if not Frames.is_shown(time) { continue }
     game.run_until(time)
-    Film { pen, backdrop }.draw(Screen.measure(), game.screening, splice())
+    Film { pen, backdrop, night: game.night }.draw(Screen.measure(), game.screening, splice())
   }
 }
 

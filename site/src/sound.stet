@@ -1,4 +1,5 @@
-// The accompaniment: a drum for each crew, a bell and a gong. It only echoes what the picture shows.
+// The accompaniment: a drum for each crew, a bell and a gong. It only echoes what the picture
+// shows.
 import browser
 import storage
 import ./game

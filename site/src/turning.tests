@@ -2,7 +2,8 @@
 // current slackens from 9.02 s, and the crowd sits until 12.02 s. Where nobody rows, the
 // lanes' cameras drift with the current too.
 import test_tabs { BrowserTab, css, wait }
-import ./playing { begin_race, open_phone, open_titles, row, tone_at }
+import ./playing { begin_night, begin_race, open_phone, open_titles, row, tone_at }
+import ./rules/festival { Night }
 
 with test_tabs
 
@@ -27,8 +28,8 @@ fn expect_slowing(travel: [Int]) {
 data Lantern { x: Int, y: F64, travel: List<Int> = [] }
 
 test "both rows of hyacinths in both lanes slow with the current, by half before the crowd rises" {
-  set_time_limit(3m)
-  tab = begin_race(is_full_size: true)
+  set_time_limit(8m)
+  tab = begin_night(each(Night.dusk, Night.floats, Night.moon))
   wait(8s)
   var lanterns =
     [205.0, 325.0, 589.0, 709.0].map(y => Lantern { x: next_bright(tab, 200, y, 240), y })
@@ -134,9 +135,10 @@ data Surface {
 
 // This watches for a quarter of a second.
 fn watch_surface(tab: BrowserTab) -> Surface {
-  before = patch(tab, 224.0, 6, 3.0)
+  // This part mirrors the skyline above the crowd's arms, whose waving isn't the water's doing.
+  before = patch(tab, 246.0, 6, 3.0)
   wait(250ms)
-  reflection = patch(tab, 224.0, 6, 3.0)
+  reflection = patch(tab, 246.0, 6, 3.0)
   tones = reflection.map(column => column.sum() / column.size).sorted()
   clarity = tones[tones.size - 1] - tones[0]
   change = List.filled_by(before.size, i => differences(before[i], reflection[i]).sum()).sum()
@@ -145,8 +147,8 @@ fn watch_surface(tab: BrowserTab) -> Surface {
 }
 
 test "the water is calming before the crowd rises, and is glassy by the turn" {
-  set_time_limit(3m)
-  tab = begin_race(is_full_size: true)
+  set_time_limit(8m)
+  tab = begin_night(each(Night.dusk, Night.floats, Night.moon))
   wait(8750ms)
   choppy = watch_surface(tab)
   wait(2750ms)
@@ -168,12 +170,14 @@ fn Water.tone(self, tab: BrowserTab, x: Int, y: F64) -> Int {
 }
 
 // How far three strips of the reflection have been shaken sideways, in all. Each is slid along the
-// part of the bank that it mirrors, until their edges match best.
+// part of the bank that it mirrors, until their edges match best. They reach almost to the boat,
+// since a short one might hold only the palace's columns, which match at several places.
 fn Water.shaking(self, tab: BrowserTab) -> Int {
+  points = if @unit == 1.0 { 200 } else { 110 }
   [16.5, 17.5, 18.5].sum(strip => {
     y = @height * strip / 60.0
-    mirrored = edges(List.filled_by(110, i => @tone(tab, 58 + 3 * i, y)))
-    bank = edges(List.filled_by(122, i => @tone(tab, 40 + 3 * i, -y * 55.0 / 45.0)))
+    mirrored = edges(List.filled_by(points, i => @tone(tab, 58 + 3 * i, y)))
+    bank = edges(List.filled_by(points + 12, i => @tone(tab, 40 + 3 * i, -y * 55.0 / 45.0)))
     fits = List.filled_by(13, slide => {
       (List.filled_by(mirrored.size, i => mirrored[i] * bank[i + slide]).sum(), 3 * slide - 18)
     })
@@ -196,9 +200,9 @@ fn Water.ripples(self, tab: BrowserTab) -> Int {
 }
 
 test "while both crews row, both lanes are calming before the crowd rises, and glassy by the turn" {
-  set_time_limit(8m)
+  set_time_limit(15m)
   is_phone = each(false, true)
-  tab = if is_phone { open_phone(390, 800, pixel_ratio: 2.0) } else { open_phone(1280, 720) }
+  tab = begin_night(each(Night.dusk, Night.floats, Night.moon), is_phone: is_phone)
   lanes = if is_phone {
     [449.4, 1314.4].map(shore => Water { unit: 390.0 / 820.0, shore, height: 367.7 })
   } else {
@@ -207,7 +211,6 @@ test "while both crews row, both lanes are calming before the crowd rises, and g
 
   // This looks at 9 s, when the current is full, at 12 s, when it's 40% of that, and at 14 s.
   var looks = List<List<[Int; 2]>>()
-  wait(3s)
   for stroke in 1..=28 {
     tab.press("a")
     row(tab, "l", [500])

@@ -38,7 +38,11 @@ pub fn prize(race: Race, outcome: Outcome, is_last: Bool) -> Text {
 }
 
 pub fn crown(outcome: Outcome) -> Text {
-  if outcome is :won(winner) { "The {winner.title} wins the festival" } else { "The festival is shared" }
+  if outcome is :won(winner) {
+    "The {winner.title} wins the festival"
+  } else {
+    "The festival is shared"
+  }
 }
 
 pub fn final_score(festival: Festival, outcome: Outcome) -> Text {

@@ -1,6 +1,7 @@
 // Puts the whole picture together, from the back to the front.
 import browser
 import /site/src/rules/crew { Crew }
+import /site/src/rules/festival { Night }
 import /site/src/rules/screening { Screening }
 import ./boat
 import ./chart
@@ -20,7 +21,7 @@ import ./stamps
 import ./water
 
 // The far bank is painted on a spare canvas, the backdrop, so that the water can reflect it.
-pub data Film { pen: Pen, backdrop: Pen }
+pub data Film { pen: Pen, backdrop: Pen, night: Night }
 
 pub fn Film.draw(self, screen: Screen, screening: Screening, splice: F64?) {
   stamps.set_detail(screen.detail)
@@ -41,7 +42,7 @@ fn Film.draw_strip(self, screen: Screen, screening: Screening) {
   for lane in Crew.all {
     shot = Shot(screening, lane, screen.width, screen.frame_height())
     Screen { ..screen, height: shot.sky_height }.prepare(@backdrop)
-    at(@backdrop, 0.0, shot.sky_height, () => draw_bank(@backdrop, shot))
+    at(@backdrop, 0.0, shot.sky_height, () => draw_bank(@backdrop, shot, @night))
     at(@pen, 0.0, screen.frame_top(lane) + shot.sky_height, () => @draw_frame(shot, screening))
   }
 
@@ -64,12 +65,13 @@ fn draw_band(pen: Pen, screen: Screen, screening: Screening) {
   hyacinths.draw_close_up(pen, shot, close_up)
 }
 
-fn draw_bank(pen: Pen, shot: Shot) {
-  sky.draw(pen, shot)
+// Only this differs from night to night. The water is painted alike on all three.
+fn draw_bank(pen: Pen, shot: Shot, night: Night) {
+  sky.draw(pen, shot, night)
   fireworks.draw(pen, shot)
-  skyline.draw(pen, shot)
+  skyline.draw(pen, shot, night)
   crowd.draw(pen, shot)
-  floats.draw(pen, shot)
+  if night == :floats { floats.draw(pen, shot) }
 }
 
 fn Film.draw_frame(self, shot: Shot, screening: Screening) {

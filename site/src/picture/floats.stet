@@ -14,7 +14,7 @@ const figures: List<Text> = [lotus, angkor, serpent, parasol]
 const barge = "M-1-9H62Q76-10 84-24 82 0 62 1H-1Z"
 
 pub fn draw(pen: Pen, shot: Shot) {
-  for (index, x) in shot.row(0.32, 560.0, shift: 130.0) {
+  for (index, x) in shot.row(0.32, 280.0, shift: 130.0) {
     figure = index.floor_mod(figures.size)
     chase = (shot.seconds * 6.0).floor().floor_mod(3.0) / 3.0
     extent = Extent { side: 110.0, up: 146.0, down: 1.0 }

@@ -12,10 +12,10 @@ pub fn draw(pen: Pen, pennant: Pennant, seconds: F64) {
   flutter = 6.0 * (seconds * 11.0).sin()
   (y, cloth) = match pennant {
     :down => return
-    :climbing(percent) => (
-      mix(-70.0, mast_top, F64(percent) / 100.0), Path2D("M0 0Q-30 6-44 46Q-20 34 0 36Z"),
-    )
-    :flying => (mast_top, Path2D("M0 0Q-50 {6.0 - flutter}-110 {18.0 + flutter}Q-50 {30.0 - flutter} 0 36Z"))
+    :climbing(percent) =>
+      (mix(-70.0, mast_top, F64(percent) / 100.0), Path2D("M0 0Q-30 6-44 46Q-20 34 0 36Z"))
+    :flying =>
+      (mast_top, Path2D("M0 0Q-50 {6.0 - flutter}-110 {18.0 + flutter}Q-50 {30.0 - flutter} 0 36Z"))
   }
 
   for (tone, width) in [(0.02, 6.0), (0.9, 2.5)] {

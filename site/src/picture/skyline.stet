@@ -2,6 +2,7 @@
 // tell from the view how far from home it is.
 import browser
 import math { tau }
+import /site/src/rules/festival { Night }
 import ./ink { Pen, at, fill, line, mirrored, oval, scatter, silver, stroke }
 import ./shot { Shot }
 import ./stamps { Extent, stamp }
@@ -23,22 +24,37 @@ table landmark_at(place: Int) -> Landmark {
   else                    => :palms
 }
 
-pub fn draw(pen: Pen, shot: Shot) {
+// How much of the skyline's detail is lost in shadow. Against the dusk, it's a silhouette.
+table shadow(night: Night) -> F64 {
+  :dusk   => 0.8
+  :floats => 0.55
+  :moon   => 0.0
+}
+
+pub fn draw(pen: Pen, shot: Shot, night: Night) {
   for (_, x) in shot.row(0.1, forest_width) {
-    stamp(
-      pen,
-      "forest",
-      x,
-      ground,
-      Extent { side: forest_width / 2.0 + 20.0, up: 76.0, down: 1.0 },
-      draw_forest,
-    )
+    extent = Extent { side: forest_width / 2.0 + 20.0, up: 76.0, down: 1.0 }
+    stamp(pen, "forest {night.name}", x, ground, extent, plate => {
+      draw_forest(plate)
+      shade(plate, shadow(night) / 2.0)
+    })
   }
 
   for (place, x) in shot.row(0.2, 175.0) {
     extent = Extent { side: 114.0, up: 138.0, down: 1.0 }
-    stamp(pen, "landmark {place}", x, ground, extent, plate => draw_landmark(plate, place))
+    stamp(pen, "landmark {place} {night.name}", x, ground, extent, plate => {
+      draw_landmark(plate, place)
+      shade(plate, shadow(night))
+    })
   }
+}
+
+// Darkens whatever is on a stamp, and leaves the rest of it clear.
+fn shade(pen: Pen, strength: F64) {
+  pen.reset_transform()
+  pen.global_composite_operation = :source_atop
+  pen.fill_style = silver(0.02, alpha: strength)
+  pen.fill_rect(0, 0, pen.canvas.width, pen.canvas.height)
 }
 
 fn draw_forest(pen: Pen) {

@@ -2,8 +2,8 @@
 // it.
 
 pub table Crew | title: Str    | short: Str | key: Str {
-  naga         | "Black Naga"  | "Naga" | "A"
-  hamsa        | "White Hamsa" | "Hamsa" | "L"
+  naga         | "Black Naga"  | "Naga"     | "A"
+  hamsa        | "White Hamsa" | "Hamsa"    | "L"
 }
 
 pub table Crew.rival(self) -> Crew {
