@@ -1,7 +1,7 @@
 // Calling the turn, by keeping a key down. This only reads a race, so no hold can change one.
 import ./crew { Both, Crew }
 import ./race { Race }
-import ./river { water_warning }
+import ./river { full_current, water_warning }
 import ./units { second }
 
 // A hold makes its call after this many ticks, and its pennant starts to climb halfway there.
@@ -35,19 +35,42 @@ pub type Calling {
   // The race's first call, which is the only one that counts.
   pub readonly call: Call? = none,
 }
+  claim if @call is not none { @held_since.naga is none and @held_since.hamsa is none }
 
 pub fn Calling.new() -> Calling { Calling {} }
 
 // A new hold replaces any that the crew had.
 pub fn Calling.hold(edit self, crew: Crew, race: Race) {
+  spec is_in_time = 5 * second <= race.now < race.river.turns_at
+  claim @held_since.of(crew) == if is_in_time and @call is none { some(race.now) } else { none }
+  claim @held_since.of(crew.rival()) == old @held_since.of(crew.rival()) and @call == old @call
+
   can_call = race.scene() == :outward and race.now >= earliest_hold and @call is none
   @held_since.of(crew) = if can_call { race.now } else { none }
 }
 
-pub fn Calling.let_go(edit self, crew: Crew) { @held_since.of(crew) = none }
+pub fn Calling.let_go(edit self, crew: Crew) {
+  claim @held_since.of(crew) is none
+  claim @held_since.of(crew.rival()) == old @held_since.of(crew.rival()) and @call == old @call
+
+  @held_since.of(crew) = none
+}
 
 // This follows each tick of the race.
 pub fn Calling.tick(edit self, race: Race) {
+  claim if old @call is not none { @call == old @call }
+
+  // A call is made by just those crews whose holds are half a second old, before the title card.
+  claim if old @call is none {
+    every crew: Crew {
+      is_due = 0 <= race.now < race.river.turns_at and (old @held_since).of(crew) == race.now - 50
+      is_due == (@call is some(call) and call.at == race.now and call.caller != :one(crew.rival()))
+    }
+  }
+
+  claim @call == old @call or @call?.at == race.now
+  claim if @call is none and race.scene() == :outward { @held_since == old @held_since }
+
   if race.scene() == :outward {
     began = race.now - hold_length
     caller: Caller = match (@held_since.naga == began, @held_since.hamsa == began) {
@@ -76,6 +99,24 @@ pub fn Calling.pennant(self, crew: Crew, race: Race) -> Pennant {
 
 // There's none until the title card.
 pub fn Calling.verdict(self, race: Race) -> Verdict? {
+  claim (result is none) == (race.now < race.river.turns_at)
+  claim if result is some(verdict) {
+    if @call is some(call) {
+      ahead = race.river.turns_at - call.at
+      has_slackened = race.river.current(call.at) < full_current
+      match call.caller {
+        :both => verdict is :together(said) and said == ahead
+        :one(crew) => if has_slackened {
+          verdict is :right(caller, said) and caller == crew and said == ahead
+        } else {
+          verdict is :false_alarm(caller, said) and caller == crew and said == ahead
+        }
+      }
+    } else {
+      verdict == :uncalled
+    }
+  }
+
   if race.now < race.river.turns_at { return none }
   call = @call else return :uncalled
   ahead = race.river.turns_at - call.at

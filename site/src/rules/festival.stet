@@ -57,6 +57,14 @@ fn Festival.is_out_of_reach(self, crew: Crew) -> Bool {
 // Takes in the latest of tonight's race. This returns the festival's outcome just once, as its last
 // race finishes.
 pub fn Festival.follow(edit self, score: Score) -> Outcome? {
+  claim result == if old @outcome() is none { @outcome() } else { none }
+  claim if old @tonight.outcome is none { @tonight == score } else { identical(self, old self) }
+  claim @earlier == old @earlier and @reel == old @reel
+  claim every crew: Crew {
+    @lanterns(crew) - @tonight.lanterns(crew)
+      == (old self).lanterns(crew) - (old @tonight).lanterns(crew)
+  }
+
   if @tonight.outcome is not none { return none }
   @tonight = score
   @outcome()
@@ -64,6 +72,16 @@ pub fn Festival.follow(edit self, score: Score) -> Outcome? {
 
 // Once tonight's race has finished, this goes on to the next night, or to another festival.
 pub fn Festival.go_on(edit self) {
+  claim if old @tonight.outcome is none { identical(self, old self) }
+  claim if old @tonight.outcome is not none {
+    @reel == (if old @reel == 9999 { 1 } else { old @reel + 1 }) and @tonight.outcome is none
+  }
+
+  // The next night begins with the lanterns that the last one left, and another festival with none.
+  claim every crew: Crew {
+    @lanterns(crew) == if old @outcome() is none { (old self).lanterns(crew) } else { 0 }
+  }
+
   if @tonight.outcome is none { return }
   if @outcome() is none { @earlier.push(@tonight) } else { @earlier.clear() }
   @tonight = Score {}

@@ -40,6 +40,13 @@ pub fn Pilot.new(crew: Crew, skipper: Skipper, reel: Reel) -> Pilot {
 
 // This has random numbers of its own, which neither the rowing nor the turn draws on.
 fn plan_call(crew: Crew, skipper: Skipper, reel: Reel) -> Int {
+  spec turn = River(reel).turns_at
+  claim match skipper {
+    :ferryman => 50 <= turn - result <= 150
+    :trickster => 1200 <= result <= 1800
+    :champion => 250 <= turn - result <= 350
+  }
+
   var rng = random.stream(reel, Crew.all.size + Int(crew))
   match skipper {
     :ferryman => River(reel).turns_at - rng.between(50, 150)

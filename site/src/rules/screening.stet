@@ -26,6 +26,13 @@ pub type Screening {
   claim if @race.scene() != :finished {
     @since_finish == 0 and @drift == carried(@race.river, @race.now)
   }
+  // No hold is ever left waiting for its call, and no call is made outside its time.
+  claim every crew: Crew {
+    if @calling.held_since.of(crew) is some(since) { 500 <= since <= @race.now < since + 50 }
+  }
+  claim if @calling.call is some(call) {
+    550 <= call.at <= @race.now and call.at < @race.river.turns_at
+  }
 
 // The sum of the current over every tick of the film before this one.
 spec fn carried(river: River, now: Int) -> Int {
@@ -48,7 +55,7 @@ pub fn Screening.advance(edit self, ms: F64) {
   }
 }
 
-fn Screening.tick(edit self) {
+pub fn Screening.tick(edit self) {
   claim @now() == old @now() + 1 and @race.river == old @race.river
 
   let_pilots_row(edit @pilots, edit @race)
@@ -62,6 +69,7 @@ fn Screening.tick(edit self) {
 fn let_pilots_row(edit pilots: [Pilot], edit race: Race) {
   claim race.now == old race.now and race.river == old race.river
   claim race.scene() == old race.scene()
+  claim if pilots.is_empty() { identical(race, old race) }
 
   for edit pilot in pilots {
     if pilot.presses(race) { race.press(pilot.crew) }
@@ -99,8 +107,19 @@ pub fn Screening.press(edit self, crew: Crew) {
 }
 
 pub fn Screening.let_go(edit self, crew: Crew) {
+  claim identical(self, Screening { ..old self, calling: @calling })
+  claim if @is_piloted(crew) {
+    @calling == old @calling
+  } else {
+    @calling.held_since.of(crew) is none
+  }
+
   if not @is_piloted(crew) { @calling.let_go(crew) }
 }
+
+// These are for calling_promises.stet.
+pub spec fn Screening.calls(self) -> Calling { @calling }
+pub spec fn Screening.is_for_two(self) -> Bool { @pilots.is_empty() }
 
 pub fn Screening.pennant(self, crew: Crew) -> Pennant { @calling.pennant(crew, @race) }
 
