@@ -63,6 +63,22 @@ test "two first calls in the same tick earn nothing, and no later call counts" {
   expect Verdict.together(332).lantern() is none and Verdict.uncalled.lantern() is none
 }
 
+test "even strokes go as far as ever, though each crew holds one" {
+  var holds = List<Hold>()
+  for from in 0..1402 by 60 {
+    holds.push(naga(from, length: if from == 1020 { 55 } else { 0 }))
+    holds.push(hamsa(from, length: if from == 1080 { 55 } else { 0 }))
+  }
+
+  screening = play(9, holds, 1402)
+  expect screening.verdict() == :right(:naga, 332)
+  for crew in Crew.all {
+    boat = screening.race.out.of(crew)
+    expect boat.position == 152_200
+      and boat.rings.map(ring => ring.is_broken) == List.filled(24, false)
+  }
+}
+
 fn pennants(holds: [Hold], at: Int) -> List<Pennant> {
   screening = play(9, holds, at)
   Crew.all.map(crew => screening.pennant(crew))

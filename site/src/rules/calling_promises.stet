@@ -22,6 +22,7 @@ pub fn holding_never_changes_a_race(reel: Reel, steps: [Step]) -> (Screening, Ra
 
   var screening = Screening(reel, []), race = Race(reel)
   for step in steps {
+    // The two races are the same after every step, and not just at the end.
     invariant screening.is_for_two() and identical(screening.race, race)
 
     match step {
