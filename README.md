@@ -1,6 +1,6 @@
 # When the River Turns
 
-A silent picture for two players, with one key each. Two longboats row away from Phnom Penh at the Water Festival, and every stroke leaves a ring on the water. Then the Tonle Sap reverses, the film jumps at a bad splice, and the boats have traded places. Each has to race home over the other's rhythm, backwards.
+A silent picture for two players, with one key each. Two longboats row away from Phnom Penh at the Water Festival, and every stroke leaves a ring on the water. Then the Tonle Sap reverses, the film jumps at a bad splice, and the boats have traded places. Each has to race home over the other's rhythm, backwards. They race for lanterns, over three nights.
 
     stet run            # serves the page, and prints its address
     stet release        # writes it to site/dist
@@ -66,20 +66,27 @@ The proofs are about site/src/rules, which knows nothing of the page, and about 
 | The turn is seeded | It comes 14 to 22 s after the drum. The reel alone settles when, and no pressing can move it. | All 9,999 reels keep their moments, by a checksum. On two of them, the page shows the card to within 5 ms. |
 | The turn shows in the water first | The current is slackening 4 s before the title card, has lost half its speed before anyone stands, and never picks up again. Until the finish, the distance that things have drifted is the sum of that current. An upright phone's close-up is sized at a quarter of its width or more. | On reel 9, at 1280 by 720 with nobody rowing, the hyacinths in both lanes and the close-up slow with the current. The ripples fade and the reflection steadies and clears before the crowd rises. With both crews at top speed, there and at 390 by 800, both lanes' ripples and reflections calm before the crowd rises and are glassy by the turn. The close-up slows at top speed too. On five upright phones it's painted at that size, clear of the rings, boats, captions and controls. |
 | Hammering loses to good timing | On any reel, a crew that hammers all through either leg loses the race to good timing by at least 90 m, whatever it does on the other leg. No way of pressing at all beats good timing that starts on the drum, and just two presses under 0.3 s apart, anywhere on either leg, lose to it. Hammering makes just one stroke going out. From the first moment of the trip home, it strikes no ring, and makes at most a third of top speed. | Hammering at a fixed gap of up to 0.33 s loses to computer crews, whose timing is imperfect. A leg of bursts with rests between them loses to the Champion by a boat's length. |
-| The first boat home wins | There's a result in the first 0.01 s tick that leaves a boat on or over the line, and the winner is then ahead of the other. Nothing changes the race after that. | The result's figures, and the tally of wins. |
+| The first boat home wins | There's a result in the first 0.01 s tick that leaves a boat on or over the line, and the winner is then ahead of the other. Nothing changes the race after that. | The result's figures. |
+| Holding never changes a race | In a race for two, the same presses give the same race as if there were no holds, whenever the keys are let go. | Computer crews row as they did before they could call, by a checksum of 600 races. Letting go doesn't hurry a race that's waiting for a stalled browser. |
+| Half a second's hold is a call | In a race for two in which the rival isn't holding and nobody has called, a press calls exactly when it's held for 0.5 s, begins at 5 s or later, and that half second ends before the title card. In any race, the first call is made by just the crews whose holds come due in that 0.01 s, and nothing replaces it. | A key or a finger lets go of its own hold, by its own time, at four frames a second. Repeats are ignored, and a pause cancels a player's hold. When the pennant climbs, flies and drops, and that its words cover no ring in eight small windows. |
+| A call is right exactly when the water had slackened | The caller gets the lantern if the current was below full at the call, and otherwise the rival does. A tie earns nothing. There's no verdict until the title card. In a race for two, the same presses and holds show the same pennants on any two reels, until either's card. | The verdict's words and its rounding. A right call and a false one leave the same words and lanterns on the page until the card. |
+| Computer crews call | Each plans its call within its own range. | It then calls at that moment, with the same pennant, whatever is paused. The Trickster's range is the same for early turns and late ones. |
+| Each lantern is awarded once | A crew's lanterns are the sum of what it earned on each night that was raced, by the same rules for both. A finished night can't be scored again. | The page scores each night from its race and its verdict, and shows those figures while racing and in the results. |
+| The festival goes to the most lanterns, and then races | Its winner is the one that three nights would give, whatever the third is. The third is raced exactly when it could matter. Reels are consecutive, and the festival's outcome is reported once, as its last race is scored. | The titles' tallies, across reloads and two tabs, and which festivals count. |
+| The nights differ, and read alike | Nothing. | Each has its own sky, and only the second has floats. At 1280 by 720, rings stand out and the crowd is seen to rise on all three. The tests of the lanes' hyacinths, ripples and reflections are run on all three. |
 | Everything reads without sound | Nothing. | Each kind of press, and a missed ring, is answered with a word. |
 
 *Hammering* there is any pressing, regular or not, that never leaves the key for 0.3 s. *Good timing* is a first stroke within a second of the drum, then gaps of 0.45 to 0.8 s that each differ from the last by at most 0.05 s, and then one press for each ring, up to 35 ms off.
 
-Nothing checks how the drums and the gong sound. The balance was tuned on computer crews, and not on people.
+Nothing checks how the drums, the bell and the gong sound. The bell goes by the pennant alone, so it's the same for any call. The balance was tuned on computer crews, and not on people.
 
     stet prove --thorough
     stet test --thorough --scripts
 
 ## The code
 
-- site/src/rules has the race, in whole ticks and millimeters. The files named `…_promises.stet` have the claims about whole trips and whole races.
+- site/src/rules has the race, in whole ticks and millimeters, and the calls and the festival. The files named `…_promises.stet` have the claims about whole trips, races and festivals.
 - site/src/picture draws a race on a canvas, beginning at film.stet, and its claims are in layout_promises.stet. There are no image or sound files.
-- site/src has the page. Its state is in game.stet, and app.stet stacks its layers.
+- site/src has the page. Its state is in game.stet, what it keeps of past festivals is in history.stet, and app.stet stacks its layers.
 
-It uses Stet's look, icons and dialog. It leaves widgets/shortcuts, since a paddle's key isn't a command: it needs the press's own time, must ignore repeats, and goes by its place on a Khmer keyboard. It leaves extra/data_table, since the result is a title card with a paragraph for each crew, and has nothing to sort or filter.
+It uses Stet's look, icons and dialog. It leaves widgets/shortcuts, since a paddle's key isn't a command: it needs the times of the press and of letting go, must ignore repeats, and goes by its place on a Khmer keyboard. It leaves extra/data_table, since the result is a title card with nothing to sort or filter. Its summary of the nights is two or three fixed rows, which have to stay rows on a phone, where that table's would become cards.
