@@ -68,7 +68,7 @@ The proofs are about site/src/rules, which knows nothing of the page, and about 
 | Hammering loses to good timing | On any reel, a crew that hammers all through either leg loses the race to good timing by at least 90 m, whatever it does on the other leg. No way of pressing at all beats good timing that starts on the drum, and just two presses under 0.3 s apart, anywhere on either leg, lose to it. Hammering makes just one stroke going out. From the first moment of the trip home, it strikes no ring, and makes at most a third of top speed. | Hammering at a fixed gap of up to 0.33 s loses to computer crews, whose timing is imperfect. A leg of bursts with rests between them loses to the Champion by a boat's length. |
 | The first boat home wins | There's a result in the first 0.01 s tick that leaves a boat on or over the line, and the winner is then ahead of the other. Nothing changes the race after that. | The result's figures. |
 | Holding never changes a race | In a race for two, the same presses give the same race as if there were no holds, whenever the keys are let go. | Computer crews row as they did before they could call, by a checksum of 600 races. Letting go doesn't hurry a race that's waiting for a stalled browser. |
-| Half a second's hold is a call | In a race for two in which the rival isn't holding and nobody has called, a press calls exactly when it's held for 0.5 s, begins at 5 s or later, and that half second ends before the title card. In any race, the first call is made by just the crews whose holds come due in that 0.01 s, and nothing replaces it. | A key or a finger lets go of its own hold, by its own time, at four frames a second. Repeats are ignored, and a pause cancels a player's hold. When the pennant climbs, flies and drops, and that its words cover no ring in eight small windows. |
+| Half a second's hold is a call | In a race for two in which the rival isn't holding and nobody has called, a press calls exactly when it's held for 0.5 s, begins at 5 s or later, and that half second ends before the title card. In any race, neither a press nor letting go disturbs the rival's hold, and nothing replaces the first call. | Which of two holds calls first, and ties, against a model of the rules. A key or a finger lets go of its own hold, by its own time, at four frames a second. Repeats are ignored, and a pause cancels a player's hold. When the pennant climbs, flies and drops, and that its words cover no ring in eight small windows. |
 | A call is right exactly when the water had slackened | The caller gets the lantern if the current was below full at the call, and otherwise the rival does. A tie earns nothing. There's no verdict until the title card. In a race for two, the same presses and holds show the same pennants on any two reels, until either's card. | The verdict's words and its rounding. A right call and a false one leave the same words and lanterns on the page until the card. |
 | Computer crews call | Each plans its call within its own range. | It then calls at that moment, with the same pennant, whatever is paused. The Trickster's range is the same for early turns and late ones. |
 | Each lantern is awarded once | A crew's lanterns are the sum of what it earned on each night that was raced, by the same rules for both. A finished night can't be scored again. | The page scores each night from its race and its verdict, and shows those figures while racing and in the results. |

@@ -28,7 +28,8 @@
 }
 
 /* Here there's only just room between the lower nameplate and the rings. */
-@media (pointer: coarse) and (max-width: 559px) and (max-height: 399px) and (orientation: landscape) {
+@media (pointer: coarse) and (orientation: landscape)
+  and (max-width: 559px) and (max-height: 399px) {
   .pad span { top: calc(50% + 24 * var(--unit) + 48px); width: 32px; height: 32px; font-size: 16px }
 }
 

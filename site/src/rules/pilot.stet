@@ -30,6 +30,13 @@ pub type Pilot {
 }
 
 pub fn Pilot.new(crew: Crew, skipper: Skipper, reel: Reel) -> Pilot {
+  spec turn = River(reel).turns_at
+  claim match skipper {
+    :ferryman => 50 <= turn - result.calls_at <= 150
+    :trickster => 1200 <= result.calls_at <= 1800
+    :champion => 250 <= turn - result.calls_at <= 350
+  }
+
   Pilot {
     crew,
     calls_at: plan_call(crew, skipper, reel),
@@ -40,13 +47,6 @@ pub fn Pilot.new(crew: Crew, skipper: Skipper, reel: Reel) -> Pilot {
 
 // This has random numbers of its own, which neither the rowing nor the turn draws on.
 fn plan_call(crew: Crew, skipper: Skipper, reel: Reel) -> Int {
-  spec turn = River(reel).turns_at
-  claim match skipper {
-    :ferryman => 50 <= turn - result <= 150
-    :trickster => 1200 <= result <= 1800
-    :champion => 250 <= turn - result <= 350
-  }
-
   var rng = random.stream(reel, Crew.all.size + Int(crew))
   match skipper {
     :ferryman => River(reel).turns_at - rng.between(50, 150)

@@ -57,6 +57,24 @@ pub fn Screening.advance(edit self, ms: F64) {
 
 pub fn Screening.tick(edit self) {
   claim @now() == old @now() + 1 and @race.river == old @race.river
+  claim if old @calling.call is not none { @calling.call == old @calling.call }
+
+  // Between two people, a tick begins no hold, and only a call or the title card ends one.
+  claim if @pilots.is_empty() and @calling.call is none and @race.scene() == :outward {
+    @calling.held_since == old @calling.held_since
+  }
+
+  claim if @pilots.is_empty() and old @calling.call is none {
+    every crew: Crew {
+      is_due = @race.scene() == :outward and (old @calling).held_since.of(crew) == @race.now - 50
+      is_due
+        == (@calling.call is some(call)
+          and call.at == @race.now
+          and call.caller != :one(crew.rival()))
+    }
+  }
+
+  claim @calling.call == old @calling.call or @calling.call?.at == @race.now
 
   let_pilots_row(edit @pilots, edit @race)
   let_pilots_call(@pilots, edit @calling, @race)
@@ -78,6 +96,9 @@ fn let_pilots_row(edit pilots: [Pilot], edit race: Race) {
 
 // A pilot's hold is apart from its strokes, which neither begin nor cancel it.
 fn let_pilots_call(pilots: [Pilot], edit calling: Calling, race: Race) {
+  claim calling.call == old calling.call
+  claim if pilots.is_empty() { calling == old calling }
+
   for pilot in pilots {
     if race.now == pilot.calls_at - hold_length { calling.hold(pilot.crew, race) }
   }
@@ -101,6 +122,9 @@ pub fn Screening.is_piloted(self, crew: Crew) -> Bool { @pilots.any(pilot => pil
 
 // A person presses a crew's key, and holds it until `let_go`.
 pub fn Screening.press(edit self, crew: Crew) {
+  claim @calling.call == old @calling.call
+  claim @calling.held_since.of(crew.rival()) == old @calling.held_since.of(crew.rival())
+
   if @is_piloted(crew) { return }
   @race.press(crew)
   @calling.hold(crew, @race)
@@ -108,6 +132,8 @@ pub fn Screening.press(edit self, crew: Crew) {
 
 pub fn Screening.let_go(edit self, crew: Crew) {
   claim identical(self, Screening { ..old self, calling: @calling })
+  claim @calling.call == old @calling.call
+  claim @calling.held_since.of(crew.rival()) == old @calling.held_since.of(crew.rival())
   claim if @is_piloted(crew) {
     @calling == old @calling
   } else {
