@@ -34,6 +34,8 @@ A festival is three nights, with one race each, on consecutive reels: dusk, the 
 - **Only the race's first call counts.** It's right if the current has begun to slacken, which is less than 5 s before the turn, and the caller gets the lantern. Otherwise it's a false alarm, and the rival gets it. If nobody calls, or both first call in the same 0.01 s, nobody does.
 - **The title card gives the verdict,** and nothing does before it. It rounds to a tenth of a second, so "5.0 s ahead" can be either.
 - **Computer crews call too,** at a moment that the reel settles, without missing a stroke. The Champion calls 2.5 to 3.5 s before the turn, and the Ferryman 0.5 to 1.5 s before it. The Trickster guesses, 12 to 18 s after the drum, and so is sometimes too late to call at all. A pause doesn't cancel their holds, or you could rob them of every call.
+- **A player's lane reminds them how,** with "Hold A to call the turn" or "Hold L to call the turn". It shows on every night from 8 s after the drum, until either crew has called or the title card comes. Nothing else removes it, it makes no sound, and a computer crew's lane never has it.
+- **The reminder says how, and not when.** It comes at the same moment on every reel, or it would give the turn away before the water did. So holding as soon as it appears is a false alarm. No hold wins before 8.51 s, even on the earliest reel, and the half second to spare covers a slow frame.
 
 ### Reels
 
