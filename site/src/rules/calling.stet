@@ -10,6 +10,10 @@ const pennant_delay = 25
 
 const earliest_hold = 5 * second
 
+// This is half a second before a hold can win on the earliest reel. It mustn't depend on the reel,
+// or the reminder would give the turn away before the water did.
+const reminder_from = 8 * second
+
 pub type Caller = one(Crew) | both
 pub data Call { caller: Caller, at: Int }
 
@@ -95,6 +99,10 @@ pub fn Calling.pennant(self, crew: Crew, race: Race) -> Pennant {
 
   climbed = race.now - (@held_since.of(crew) else return :down) - pennant_delay
   if climbed < 0 { :down } else { :climbing(100 * climbed / (hold_length - pennant_delay)) }
+}
+
+pub fn Calling.is_reminder_due(self, race: Race) -> Bool {
+  race.scene() == :outward and race.now >= reminder_from and @call is none
 }
 
 // There's none until the title card.

@@ -98,6 +98,32 @@ test "a pennant climbs from a quarter of a second, and flies until the title car
   expect pennants([naga(1360)], 1390) == [:climbing(20), :down]
 }
 
+fn reminded(reel: Reel, holds: [Hold], at: Int) -> List<Crew> {
+  screening = play(reel, holds, at)
+  Crew.all.filter(crew => screening.reminds(crew))
+}
+
+test "the reminder runs from 8 s until the title card, however early or late that comes" {
+  (reel, turn) = each((333, 1400), (9, 1402), (10, 2164))
+  for at in [800, turn - 1] { expect reminded(reel, [], at) == [:naga, :hamsa] }
+  for at in [-1, 0, 499, 799, turn, turn + 400, turn + 700] { expect reminded(reel, [], at) == [] }
+}
+
+test "the first hold that can win on any reel begins 0.51 s after the reminder" {
+  expect play(333, [naga(850)], 1400).verdict() == :false_alarm(:naga, 500)
+  expect play(333, [naga(851)], 1400).verdict() == :right(:naga, 499)
+}
+
+test "any call ends both reminders, but a hold that isn't yet a call doesn't" {
+  for holds in [[naga(1020)], [hamsa(1020)]] {
+    expect reminded(9, holds, 1069) == [:naga, :hamsa] and reminded(9, holds, 1070) == []
+  }
+
+  expect reminded(9, [naga(1020, length: 49)], 1100) == [:naga, :hamsa]
+  expect reminded(9, [naga(1020), hamsa(1020)], 1070) == []
+  expect reminded(9, [naga(600)], 800) == []
+}
+
 // The ticket's rules, worked out from the list of holds, with no clock.
 fn expected_verdict(reel: Reel, holds: [Hold]) -> Verdict {
   river = River(reel)

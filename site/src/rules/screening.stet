@@ -149,6 +149,11 @@ pub spec fn Screening.is_for_two(self) -> Bool { @pilots.is_empty() }
 
 pub fn Screening.pennant(self, crew: Crew) -> Pennant { @calling.pennant(crew, @race) }
 
+// Whether a crew's lane says how to call the turn.
+pub fn Screening.reminds(self, crew: Crew) -> Bool {
+  not @is_piloted(crew) and @calling.is_reminder_due(@race)
+}
+
 pub fn Screening.verdict(self) -> Verdict? { @calling.verdict(@race) }
 
 // The film's time, in ticks since the starting drum.

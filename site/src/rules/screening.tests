@@ -116,3 +116,17 @@ test "a player can call before a computer crew, with it, or too late" {
   screening.advance(5000.0)
   expect screening.verdict() == verdict
 }
+
+test "only the player is reminded, and only until a computer crew calls" (
+  reel: Reel,
+  skipper: Skipper,
+) {
+  pilot = Pilot(:hamsa, skipper, reel)
+  var screening = Screening(reel, [pilot])
+  until = min(pilot.calls_at, screening.race.river.turns_at)
+  while not screening.is_over() {
+    expect screening.reminds(:naga) == (800 <= screening.now() < until)
+    expect not screening.reminds(:hamsa)
+    screening.advance(10.0)
+  }
+}
