@@ -91,6 +91,17 @@ p {
   text-align: center;
 }
 
+/* This hangs in the sky, below the plaque, and above the pennant and the crowd. */
+.reminder {
+  top: max(20%, 2.6em);
+  left: 50%;
+  translate: -50%;
+  padding: 0.15em 0.5em;
+  border: 1px solid;
+  background: var(--soot);
+  white-space: nowrap;
+}
+
 /* The numbered circle of a film's leader. */
 .countdown {
   top: 50%;
@@ -114,10 +125,25 @@ p {
   .nameplate strong { display: block; margin: 0 }
   .standing { flex-direction: column }
   .lanterns span { font-size: 0 }
+
+  /* Pause and Sound reach a little lower than the two rows. */
+  .reminder { top: max(25%, 12 * var(--unit) + 45px) }
 }
 
 @media (max-width: 319px) {
   .standing { flex-direction: row }
+  .reminder { top: max(25%, 5.4em) }
+}
+
+/* The sky is too low here, so the reminder is slimmer, and stops short of a climbing pennant. */
+@media (max-height: 399px) {
+  .reminder {
+    right: calc(100% - var(--boat-x) - 100 * var(--unit));
+    left: auto;
+    translate: none;
+    padding: 0 0.3em 2px;
+    border: 0;
+  }
 }
 
 /* There's no room over the pennant here, but going out there's no ring under a boat. */

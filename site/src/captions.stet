@@ -70,6 +70,9 @@ view Lane(lane: Crew) {
     if game.screening.pennant(crew) == :flying {
       <p class="cry" role="status">"Calls the turn!"</p>
     }
+    if game.screening.reminds(crew) {
+      <p class="reminder">"Hold " <kbd>{crew.key}</kbd> " to call the turn"</p>
+    }
     if race.ticks_to_start() is not none and not game.screening.is_piloted(crew) {
       <p class="advice">
         if race.home is none {

@@ -1,0 +1,119 @@
+// These read the reminder of how to call. Reel 9 turns at 14.02 s, and reel 10 at 21.64 s.
+import test_tabs { BrowserTab, becomes_true, css, role, wait }
+import ./playing { SlowFrames, begin_night, begin_race, hold, open_titles }
+import ./projector { Frames }
+import ./rules/crew { Crew }
+
+with test_tabs
+
+const both: List<Text> = ["naga: Hold A to call the turn", "hamsa: Hold L to call the turn"]
+
+// Each reminder, after the name of its lane.
+fn reminders(tab: BrowserTab) -> List<Text> {
+  Crew.all.flat_map(
+    lane => tab.texts(css(".lane-{lane.name} .reminder")).map(words => "{lane.name}: {words}")
+  )
+}
+
+test "if nobody holds, each lane names its own key from 8 s until the title card" {
+  set_time_limit(3m)
+  tab = open_titles()
+  wait(10s)
+  expect reminders(tab) == []
+  tab.click("Two players")
+
+  // These are milliseconds from the drum, and two of them fall in the countdowns.
+  var now = -3000
+  for (at, is_shown) in [
+    (-1500, false), (3000, false), (7990, false), (8010, true), (11_000, true), (13_000, true),
+    (14_010, true), (14_030, false), (14_500, false), (16_500, false), (18_500, false),
+    (21_000, false),
+  ] {
+    wait(Duration.from_ms(at - now))
+    now = at
+    expect reminders(tab) == if is_shown { both } else { [] }
+    expect tab.texts(css(".reminder kbd")) == if is_shown { ["A", "L"] } else { [] }
+    expect tab.count(role(:timer)) == if at is -1500 | 18_500 { 1 } else { 0 }
+  }
+}
+
+test "the reminders stay while a pennant climbs, and go at the call" {
+  set_time_limit(3m)
+  tab = begin_race()
+  wait(10_200ms)
+  tab.key_down("l")
+  wait(400ms)
+  expect reminders(tab) == both
+  wait(150ms)
+  tab.key_up("l")
+  for gap in [50ms, 2200ms] {
+    wait(gap)
+    expect reminders(tab) == []
+  }
+
+  wait(1500ms)
+  expect tab.texts(css(".verdict")) == ["The White Hamsa called 3.3 s ahead, and gets the lantern."]
+}
+
+test "the reminders outlast a hold that's too short, and a pause" {
+  set_time_limit(3m)
+  tab = begin_race()
+  wait(10_200ms)
+  hold(tab, "a", 450)
+  wait(350ms)
+  expect reminders(tab) == both
+  tab.click("Pause")
+  wait(5s)
+  expect reminders(tab) == both
+  tab.click("Carry on")
+  wait(250ms)
+  expect reminders(tab) == both
+}
+
+test "a false alarm leaves no reminder that night, but they're back on the next" {
+  set_time_limit(3m)
+  tab = begin_race()
+  wait(6s)
+  hold(tab, "a", 550)
+  wait(4450ms)
+  expect reminders(tab) == []
+  expect becomes_true(40s, () => tab.is_visible("Back to the titles"))
+  tab.press("enter")
+  wait(3s + 18s)
+  expect tab.texts(css(".night")) == ["Night 2"] and reminders(tab) == both
+}
+
+test "a lone player is reminded until the Champion calls, and the Champion never is" {
+  set_time_limit(3m)
+  tab = open_titles()
+  tab.click("The Champion")
+  wait(3s + 10s)
+  expect reminders(tab) == ["naga: Hold A to call the turn"]
+  wait(2s)
+  expect tab.texts(css(".lane-hamsa .cry")) == ["Calls the turn!"] and reminders(tab) == []
+}
+
+test "the reminders are there on the third night too" {
+  set_time_limit(5m)
+  tab = begin_night(:moon)
+  tab.resize(410, 360)
+  wait(11s)
+  expect reminders(tab) == both
+}
+
+// Reel 333 turns at 14 s, which is the earliest that any does.
+test "at four frames a second, the reminder is up before the first hold that can win on any reel"
+    with Frames = SlowFrames {} {
+  set_time_limit(3m)
+  tab = open_titles()
+  tab.visit("/?reel=333")
+
+  // The page's clock only starts with its first frame.
+  wait(250ms)
+  tab.click("Two players")
+  wait(3s + 8510ms)
+  expect reminders(tab) == both
+  hold(tab, "a", 550)
+  wait(5500ms)
+  expect tab.texts(css(".verdict")) == ["The Black Naga called 5.0 s ahead, and gets the lantern."]
+}
