@@ -135,15 +135,23 @@ p {
   .reminder { top: max(25%, 5.4em) }
 }
 
-/* The sky is too low here, so the reminder is slimmer, and stops short of a climbing pennant. */
+/* The sky is too low here, so the reminder stops short of a climbing pennant. */
 @media (max-height: 399px) {
   .reminder {
     right: calc(100% - var(--boat-x) - 100 * var(--unit));
     left: auto;
     translate: none;
-    padding: 0 0.3em 2px;
-    border: 0;
   }
+}
+
+/* It has to be slim, to fit between the two rows and a stroke's word. */
+@media (max-width: 559px) and (max-height: 399px) {
+  .reminder { padding: 0 0.3em 2px; border: 0 }
+}
+
+/* Any larger, and it would reach the left thumb's label. */
+@media (max-width: 339px) and (max-height: 399px) {
+  .reminder { font-size: 12px }
 }
 
 /* There's no room over the pennant here, but going out there's no ring under a boat. */

@@ -1,8 +1,12 @@
 // These play by touch on small screens, which lay the picture out differently.
 import math { tau }
 import test_tabs { BoundingBox, BrowserTab, css, wait }
+import ./picture/hyacinths { CloseUp }
+import ./picture/screen { Screen }
+import ./picture/shot { Shot }
 import ./playing { hold, open_phone, open_titles, row, tone_at }
 import ./rules/crew { Crew }
+import ./rules/screening { Screening }
 
 with test_tabs
 
@@ -237,4 +241,91 @@ test "in a cramped window, the nameplates, lanterns, night and calls are all in 
   wait(4s)
   expect tab.texts(css(".lane-naga .nameplate")) == ["White Hamsa 153 m from home"]
   expect_in_the_clear(tab, ".plaque p", 5)
+}
+
+// What's painted in a lane, in the picture's units: from where to where it reaches, measured from
+// the stern, and how high above the waterline. None of it goes more than 30 below.
+table Painted      | from: F64 | to: F64 | height: F64 {
+  rings_and_hoop   | -10_000.0 | 112.0   | 48.0
+  hull_and_crew    | 0.0       | 410.0   | 80.0
+  flag_and_bow     | 175.0     | 410.0   | 110.0
+  climbing_pennant | 104.0     | 156.0   | 146.0
+}
+
+fn Painted.box(self, lane: Crew, width: F64, height: F64) -> BoundingBox {
+  unit = min(width / 820.0, height / 720.0)
+  frame = height / 2.0 - 24.0 * unit
+  waterline = (if lane == :naga { frame } else { height }) - 0.153 * frame
+  BoundingBox {
+    x: min(0.54 * width, width - 440.0 * unit) + @from * unit,
+    y: waterline - @height * unit,
+    width: (@to - @from) * unit,
+    height: (@height + 30.0) * unit,
+  }
+}
+
+// The close-up, as the picture places it, with its black edge.
+fn covers_close_up(box: BoundingBox, width: Int, height: Int) -> Bool {
+  screen = Screen.fit(width, height, 1.0)
+  close_up = CloseUp(screen, Shot(Screening(9, []), :naga, screen.width, screen.frame_height()))
+  unit = F64(width) / screen.width
+  (x, y) = (close_up.x * unit, F64(height) / 2.0 + close_up.y * unit)
+  across = x.clamp(box.x, box.x + box.width) - x
+  down = y.clamp(box.y, box.y + box.height) - y
+  across.hypot(down) <= (close_up.radius + 6.0) * unit
+}
+
+fn expect_clear_reminders(tab: BrowserTab, width: Int, height: Int) {
+  tab.resize(width, height)
+  others = tab.bounding_boxes(css("p, button, .pad span"))
+  for lane in Crew.all {
+    box = tab.bounding_box(css(".lane-{lane.name} .reminder"))
+    top = F64(Int(lane) * height) / 2.0
+    expect box.x >= 0.0 and box.x + box.width <= F64(width)
+    expect box.y >= top and box.y + box.height <= top + F64(height) / 2.0
+    expect others.filter(other => other.overlaps(box)) == [box]
+    expect Painted.all.filter(part => part.box(lane, F64(width), F64(height)).overlaps(box)) == []
+    expect not covers_close_up(box, width, height)
+  }
+}
+
+test "the reminders are wholly on the screen, and cover nothing that matters" {
+  set_time_limit(5m)
+  is_touch = each(true, false)
+  tab = if is_touch { open_phone(320, 568) } else { open_titles() }
+  if not is_touch { tab.click("Two players") }
+  wait(3s)
+  for _ in 0..18 {
+    tab.press("a")
+    row(tab, "l", [600])
+  }
+
+  // The Naga holds its stroke at 10.8 s. At 11.2 s, both strokes still have their words.
+  tab.key_down("a")
+  row(tab, "l", [400])
+  expect tab.texts(css(".call")) == ["Even", "Even"]
+  sizes = [(1280, 720), (390, 800), (740, 340), (320, 300), (320, 320), (375, 553)] + cramped
+  for (width, height) in sizes { expect_clear_reminders(tab, width, height) }
+
+  // This is the widest word.
+  tab.press("l")
+  tab.press("l")
+  expect tab.texts(css(".call")) == ["Even", "Too fast!"]
+  for (width, height) in sizes { expect_clear_reminders(tab, width, height) }
+}
+
+test "the reminder is smaller than the countdown's advice" {
+  set_time_limit(3m)
+  (width, height) = each((1280, 720), (320, 568), (740, 340))
+  tab = open_phone(width, height)
+  advice = tab.bounding_boxes(css(".lane-naga .advice, .lane-naga kbd"))
+  tab.resize(100, 100)
+  wait(12s)
+  tab.resize(width, height)
+  reminder = tab.bounding_boxes(css(".lane-naga .reminder, .lane-naga kbd"))
+
+  // The second of each is the key, which goes by the size of the letters.
+  for i in 0..2 {
+    expect reminder[i].width < advice[i].width and reminder[i].height < advice[i].height
+  }
 }
