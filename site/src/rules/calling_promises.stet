@@ -1,4 +1,4 @@
-// What's true of calling in a whole race for two. As in race_promises.stet, these functions are
+// What's true of calling in a whole race. As in race_promises.stet, these functions are
 // here to be proved.
 import ./crew { Crew }
 import ./race { Race }
@@ -52,7 +52,7 @@ fn tick_both(edit screening: Screening, edit race: Race) {
 }
 
 // The same steps can make a right call on one reel and a false alarm on another. Until either's
-// title card, the two have the same pennants, no verdict and no new lantern.
+// title card, the two have the same pennants and reminders, no verdict and no new lantern.
 pub fn nothing_gives_a_verdict_away(
   reel: Reel,
   other_reel: Reel,
@@ -60,6 +60,7 @@ pub fn nothing_gives_a_verdict_away(
 ) -> (Screening, Screening) {
   claim if is_early(result.0) and is_early(result.1) {
     (every crew: Crew { result.0.pennant(crew) == result.1.pennant(crew) })
+      and (every crew: Crew { result.0.reminds(crew) == result.1.reminds(crew) })
       and result.0.verdict() is none
       and result.0.race.outcome() is none
   }
@@ -121,6 +122,33 @@ pub fn a_hold_calls_after_half_a_second(
   }
 
   screening.let_go(crew)
+  screening
+}
+
+// A player presses, in any race, and then anything happens. If that hold makes the call that wins
+// the lantern, their lane was saying how as they pressed.
+pub fn a_player_who_can_win_is_reminded(
+  take screening: Screening,
+  crew: Crew,
+  steps: [Step],
+) -> Screening {
+  proved require not screening.is_piloted(crew)
+
+  spec calls_at = old screening.race.now + 50
+  claim if result.verdict()?.lantern() == crew and result.calls().call is some(call) {
+    if call.caller == :one(crew) and call.at == calls_at { (old screening).reminds(crew) }
+  }
+
+  screening.press(crew)
+  for step in steps {
+    invariant screening.race.river == old screening.race.river
+    invariant if (old screening).calls().call is not none {
+      screening.calls().call == (old screening).calls().call
+    }
+
+    take_step(edit screening, step)
+  }
+
   screening
 }
 

@@ -24,3 +24,12 @@ test "the same hold flies the same pennant on two reels, and then gets opposite 
   (right, wrong) = nothing_gives_a_verdict_away(9, 10, holding_one_stroke(2500))
   expect right.verdict()?.lantern() == :naga and wrong.verdict()?.lantern() == :hamsa
 }
+
+test "a player who holds while the reminder shows can win the lantern" {
+  var screening = Screening(9, [])
+  screening.advance(3000.0 + 10_200.0)
+  expect screening.reminds(:hamsa)
+
+  later = a_player_who_can_win_is_reminded(screening, :hamsa, List.filled(400, Step.tick))
+  expect later.verdict() == :right(:hamsa, 332)
+}

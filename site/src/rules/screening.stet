@@ -151,6 +151,9 @@ pub fn Screening.pennant(self, crew: Crew) -> Pennant { @calling.pennant(crew, @
 
 // Whether a crew's lane says how to call the turn.
 pub fn Screening.reminds(self, crew: Crew) -> Bool {
+  claim result
+    == (not @is_piloted(crew) and @calling.call is none and 800 <= @race.now < @race.river.turns_at)
+
   not @is_piloted(crew) and @calling.is_reminder_due(@race)
 }
 
