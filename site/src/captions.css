@@ -132,7 +132,7 @@ p {
 
 @media (max-width: 319px) {
   .standing { flex-direction: row }
-  .reminder { top: max(25%, 5.4em) }
+  .reminder { top: max(25%, 70px) }
 }
 
 /* The sky is too low here, so the reminder stops short of a climbing pennant. */
