@@ -73,12 +73,15 @@ The proofs are about site/src/rules, which knows nothing of the page, and about 
 | Half a second's hold is a call | In a race for two in which the rival isn't holding and nobody has called, a press calls exactly when it's held for 0.5 s, begins at 5 s or later, and that half second ends before the title card. In any race, neither a press nor letting go disturbs the rival's hold, and nothing replaces the first call. | Which of two holds calls first, and ties, against a model of the rules. A key or a finger lets go of its own hold, by its own time, at four frames a second. Repeats are ignored, and a pause cancels a player's hold. When the pennant climbs, flies and drops, and that its words cover no ring in eight small windows. |
 | A call is right exactly when the water had slackened | The caller gets the lantern if the current was below full at the call, and otherwise the rival does. A tie earns nothing. There's no verdict until the title card. In a race for two, the same presses and holds show the same pennants on any two reels, until either's card. | The verdict's words and its rounding. A right call and a false one leave the same words and lanterns on the page until the card. |
 | Computer crews call | Each plans its call within its own range. | It then calls at that moment, with the same pennant, whatever is paused. The Trickster's range is the same for early turns and late ones. |
+| A player who could win the lantern can see how | A crew is due a reminder exactly when it's a player's, nobody has called, and the race is between 8 s and the title card. In any race, if a player's hold makes the call that wins them the lantern, the reminder was due as they pressed. In a race for two, the same presses and holds give the same reminders on any two reels, until either's card. | The page shows it when it's due, with the crew's own key, on all three nights and through a pause. It's smaller than the advice. In fourteen windows, from 320 by 256 to 1280 by 720, it's wholly on the screen and clear of the captions, the controls, and the places of the rings, boats, pennants and close-up. |
 | Each lantern is awarded once | A crew's lanterns are the sum of what it earned on each night that was raced, by the same rules for both. A finished night can't be scored again. | The page scores each night from its race and its verdict, and shows those figures while racing and in the results. |
 | The festival goes to the most lanterns, and then races | Its winner is the one that three nights would give, whatever the third is. The third is raced exactly when it could matter. Reels are consecutive, and the festival's outcome is reported once, as its last race is scored. | The titles' tallies, across reloads and two tabs, and which festivals count. |
 | The nights differ, and read alike | Nothing. | Each has its own sky, and only the second has floats. At 1280 by 720, rings stand out and the crowd is seen to rise on all three. The tests of the lanes' hyacinths, ripples and reflections are run on all three. |
 | Everything reads without sound | Nothing. | Each kind of press, and a missed ring, is answered with a word. |
 
 *Hammering* there is any pressing, regular or not, that never leaves the key for 0.3 s. *Good timing* is a first stroke within a second of the drum, then gaps of 0.45 to 0.8 s that each differ from the last by at most 0.05 s, and then one press for each ring, up to 35 ms off.
+
+The reminder's contrast on each night was only judged from pictures. It can overlap its neighbors in a window that's under 256 pixels high, or under 320 wide and no more than about 400 high.
 
 Nothing checks how the drums, the bell and the gong sound. The bell goes by the pennant alone, so it's the same for any call. The balance was tuned on computer crews, and not on people.
 
