@@ -53,33 +53,52 @@ This is how often a stutter beats even strokes on reels 1 to 1,000, between comp
 
 ## The rules that it keeps
 
-The proofs are about site/src/rules, which knows nothing of the page, and about the sums that place a ring in the frame and size the close-up. They assume that no counter overflows and that memory doesn't run out. The keys, the browser's clock and all of the painting are only tested.
+The proofs cover the rules in site/src/rules, and the sums that place a ring in the frame and size the close-up. These limits apply to all of them:
+
+- **The page is only tested.** That's the keys, touch, pauses, the browser's clock, and everything that's shown.
+- **Times are on the race's own clock,** which counts in steps of 0.01 s. If the browser stalls, a gap between two presses can count as shorter than it was. REVIEWS.md has a bug about that.
+- **How computer crews row is only tested.** So is passing a player's presses on to a race against one.
+- **They don't rule out a crash,** such as from running out of memory.
+
+*The three phones* below are touch screens of 360 by 640, 740 by 340 and 600 by 620.
+
+### Rings and rowing
 
 | Rule | Proved | Only tested |
 |-|-|-|
-| Rings sit exactly where they were made | A stroke adds one ring, at the boat's position. Neither the passing of time nor the splice moves it. Its place in the frame is to scale with its distance from the camera, in a window of any shape. | The camera follows the boat, and rings are painted in those places, at 1280 by 720 and on three phone screens. |
-| A full stutter breaks its ring | However the key is pressed, a ring is broken exactly when its stroke's gap differs from the last by 0.17 s or more. That stroke costs at least 12%. No later press, tick or splice changes a ring. | On the three phones, a broken ring is jagged from its first frame, with a whole one's width and heart. The chart marks it too. |
-| A broken ring's rim snags | Both kinds of ring are struck over the same stretch, and are clean over the same heart. A strike is a snag exactly when it's on a broken ring's rim. If the key is then left alone, the boat makes 50% for 0.5 s, and less only if it misses a ring. | The boat then recovers, and the next press replaces the penalty. The result's count, marks and key. |
-| The boats trade places | Each starts home from just where its rival was, with its rival's rings, and can only strike them in reverse order. | They're shown in each other's lanes, with the right distances. |
-| The crews are treated alike | On either leg, a press reaches its own boat once and leaves the rival's alone, and a tick moves each boat once, just as they would a lone boat. Swapping the crews' presses swaps the result. Within a tick, it doesn't matter whose key comes first. | Each key and each side of the screen presses for the right crew, and the clock gives the same race at any frame rate from 4 a second up. A key or a tap between two frames is judged by its own time. The page keeps the focus, without which a key would lose the time of its press. |
-| Even strokes travel farthest | Even strokes, with a steady or a sliding beat, break no ring and hold top speed, and no way of pressing beats it. In a run without clashes, one uneven stroke falls short. | The percentages above. Between computer crews, a stutter is a fair gamble against a shaky rival and a poor one against a sure rival. |
-| Any rhythm can be matched | Whatever the rival did, and however many rings it broke, a crew that presses as it reaches each ring, up to 35 ms off, strikes them all cleanly and comes home at top speed. It never needs two presses within 0.13 s. The first ring is at least 10 m off, which is a second at top speed, and in a window of any shape a ring's heart is inside the frame for the last 10 m. | A ring that's drawn under the prow is struck cleanly. On the three phones, a first ring is painted a second ahead, and no caption or control covers the rings that the test looks at. |
-| Each ring has to be struck | A ring that goes by holds the boat to at most 45% for 1.5 s, and no pressing shortens that, short of striking another ring. | The sizes of the heart and the rim, and which side is early. A lone splash never gets a boat home sooner than leaving the key alone. |
-| The turn is seeded | It comes 14 to 22 s after the drum. The reel alone settles when, and no pressing can move it. | All 9,999 reels keep their moments, by a checksum. On two of them, the page shows the card to within 5 ms. |
-| The turn shows in the water first | The current is slackening 4 s before the title card, has lost half its speed before anyone stands, and never picks up again. Until the finish, the distance that things have drifted is the sum of that current. An upright phone's close-up is sized at a quarter of its width or more. | On reel 9, at 1280 by 720 with nobody rowing, the hyacinths in both lanes and the close-up slow with the current. The ripples fade and the reflection steadies and clears before the crowd rises. With both crews at top speed, there and at 390 by 800, both lanes' ripples and reflections calm before the crowd rises and are glassy by the turn. The close-up slows at top speed too. On five upright phones it's painted at that size, clear of the rings, boats, captions and controls. |
-| Hammering loses to good timing | On any reel, a crew that hammers all through either leg loses the race to good timing by at least 90 m, whatever it does on the other leg. No way of pressing at all beats good timing that starts on the drum, and just two presses under 0.3 s apart, anywhere on either leg, lose to it. Hammering makes just one stroke going out. From the first moment of the trip home, it strikes no ring, and makes at most a third of top speed. | Hammering at a fixed gap of up to 0.33 s loses to computer crews, whose timing is imperfect. A leg of bursts with rests between them loses to the Champion by a boat's length. |
-| The first boat home wins | There's a result in the first 0.01 s tick that leaves a boat on or over the line, and the winner is then ahead of the other. Nothing changes the race after that. | The result's figures. |
-| Holding never changes a race | In a race for two, the same presses give the same race as if there were no holds, whenever the keys are let go. | Computer crews row as they did before they could call, by a checksum of 600 races. Letting go doesn't hurry a race that's waiting for a stalled browser. |
-| Half a second's hold is a call | In a race for two in which the rival isn't holding and nobody has called, a press calls exactly when it's held for 0.5 s, begins at 5 s or later, and that half second ends before the title card. In any race, neither a press nor letting go disturbs the rival's hold, and nothing replaces the first call. | Which of two holds calls first, and ties, against a model of the rules. A key or a finger lets go of its own hold, by its own time, at four frames a second. Repeats are ignored, and a pause cancels a player's hold. When the pennant climbs, flies and drops, and that its words cover no ring in eight small windows. |
-| A call is right exactly when the water had slackened | The caller gets the lantern if the current was below full at the call, and otherwise the rival does. A tie earns nothing. There's no verdict until the title card. In a race for two, the same presses and holds show the same pennants on any two reels, until either's card. | The verdict's words and its rounding. A right call and a false one leave the same words and lanterns on the page until the card. |
-| Computer crews call | Each plans its call within its own range. | It then calls at that moment, with the same pennant, whatever is paused. The Trickster's range is the same for early turns and late ones. |
-| A player who could win the lantern can see how | A crew is due a reminder exactly when it's a player's, nobody has called, and the race is between 8 s and the title card. In any race, if a player's hold makes the call that wins them the lantern, the reminder was due as they pressed. In a race for two, the same presses and holds give the same reminders on any two reels, until either's card. | The page shows it when it's due, with the crew's own key, on all three nights and through a pause. It's smaller than the advice. In fourteen windows, from 320 by 256 to 1280 by 720, it's wholly on the screen and clear of the captions, the controls, and the places of the rings, boats, pennants and close-up. |
-| Each lantern is awarded once | A crew's lanterns are the sum of what it earned on each night that was raced, by the same rules for both. A finished night can't be scored again. | The page scores each night from its race and its verdict, and shows those figures while racing and in the results. |
-| The festival goes to the most lanterns, and then races | Its winner is the one that three nights would give, whatever the third is. The third is raced exactly when it could matter. Reels are consecutive, and the festival's outcome is reported once, as its last race is scored. | The titles' tallies, across reloads and two tabs, and which festivals count. |
-| The nights differ, and read alike | Nothing. | Each has its own sky, and only the second has floats. At 1280 by 720, rings stand out and the crowd is seen to rise on all three. The tests of the lanes' hyacinths, ripples and reflections are run on all three. |
+| Rings sit exactly where they were made | A stroke adds one ring, at the boat's position, and nothing moves it afterward. Its place in the frame is to scale, in a window of any shape. | The camera follows the boat, and rings are painted in those places, at 1280 by 720 and on the three phones. |
+| Even strokes travel farthest | Strokes that are 0.45 to 0.8 s apart, with each gap within 0.05 s of the last, hold top speed and break no ring. No way of pressing goes farther. In a run without clashes, one uneven stroke is enough to fall short. Even strokes that are faster or slower aren't covered, and can lose to a stutter. | What a stutter, a rushed stroke and a clash each cost, and the figures under "The stutter's gamble". |
+| A full stutter breaks its ring | A ring is broken exactly when its stroke's gap differs from the last by 0.17 s or more. That stroke costs at least 12% of top speed. Nothing changes a ring afterward. | On the three phones, a broken ring is jagged from its first frame, with a whole one's width and heart. The chart between the lanes marks it too. |
+| The boats trade places | Each starts for home from just where its rival was, with its rival's rings, and can only strike them in reverse order. | They're shown in each other's lanes, with the right distances. |
+| Any rhythm can be matched | Whatever the rival did, a crew that presses once as it reaches each ring, up to 35 ms off, strikes them all cleanly and comes home at top speed. It never needs two presses within 0.13 s. The first ring is at least 10 m off, which is a second at top speed. In a window of any shape, a ring's heart is inside the frame for its last 10 m. | A ring that's drawn under the prow is struck cleanly. On the three phones, a first ring is painted a second ahead, and no caption or control covers the rings that the test looks at. |
+| A broken ring's rim snags | A press on the next ring strikes it, unless it's within 0.3 s of a splash, when it only splashes again. A strike on any ring's heart is clean, and only a broken ring's rim is a snag. If the key is then left alone, the boat makes 50% for 0.5 s, or less if it misses a ring. | The boat then recovers, and the next press replaces the penalty. The result's count, marks and key. |
+| Each ring has to be struck | A ring that goes by holds the boat to at most 45% for 1.5 s. Only striking another ring ends that sooner. | The sizes of the heart and the rim, and which side is early. A lone splash never gets a boat home sooner than leaving the key alone. |
+
+### The race
+
+*Hammering* is any pressing, regular or not, that never leaves the key for 0.3 s. *Good timing* is a first stroke within a second of the drum, even strokes as above, and then one press for each ring, up to 35 ms off. *A perfect start* is a first stroke in the 0.01 s after the drum.
+
+| Rule | Proved | Only tested |
+|-|-|-|
+| Hammering loses to good timing | On any reel, a crew that hammers all through either leg loses to good timing by at least 90 m, whatever it does on the other leg. Hammering all the way out makes just one stroke. Hammering home, from the very start of that leg, strikes no ring and makes at most a third of top speed. Nothing beats good timing with a perfect start, and a rival loses to that by making just two presses under 0.3 s apart, anywhere on either leg. | Pressing blindly at a fixed gap of up to 0.33 s, for either leg, loses to the Champion. Doing it for both loses even to the Ferryman. A leg of bursts with rests between them loses to the Champion by a boat's length. |
+| The crews are treated alike | Both boats go by the same rules, and a press only affects its own boat. Swapping the crews' presses swaps the result. If both press in the same 0.01 s, it doesn't matter whose key comes first. | Each key and each side of the screen rows the right boat. A race is the same at any frame rate from 4 a second up, and a press between two frames is judged by when it was made. |
+| The first boat home wins | The race ends in the first 0.01 s that leaves a boat on or over the line. A winner is then ahead of the other boat, and a dead heat is exactly level. Nothing changes the race after that. | The result's figures. |
+| The turn is seeded | It comes 14 to 22 s after the drum. The reel alone settles when, and no pressing can move it. | The moment on each of the 9,999 reels stays the same from one version to the next. On two of them, the page shows the card to within 5 ms. |
+| The turn shows in the water first | The current is slackening at least 4 s before the title card, has lost half its speed before the crowd rises, and never picks up again. Things drift with that current and nothing else. An upright phone's close-up is sized at a quarter of its width or more. | On reel 9, the hyacinths slow, the ripples fade and the reflection clears before the crowd rises. That's at 1280 by 720 with nobody rowing. At top speed, the close-up, ripples and reflections are checked there and at 390 by 800. On five upright phones, the close-up has that size and is clear of the rings, boats, captions and controls. |
 | Everything reads without sound | Nothing. | Each kind of press, and a missed ring, is answered with a word. |
 
-*Hammering* there is any pressing, regular or not, that never leaves the key for 0.3 s. *Good timing* is a first stroke within a second of the drum, then gaps of 0.45 to 0.8 s that each differ from the last by at most 0.05 s, and then one press for each ring, up to 35 ms off.
+### Calls and lanterns
+
+| Rule | Proved | Only tested |
+|-|-|-|
+| Holding never changes a race | With two players, the same presses give the same race, however long each is held. | Computer crews row as they did before they could call, in 600 races. Letting go doesn't hurry a race that's waiting for a stalled browser. |
+| Half a second's hold is a call | Take a race for two in which nobody has called and the rival isn't holding. A press calls exactly when it comes at 5 s or later, and its 0.5 s hold ends before the title card. In any race, pressing or letting go leaves the rival's hold alone, and nothing replaces the first call. | Which of two holds calls first, ties, and calling against a computer crew. A hold ends when its own key or finger lets go, even between frames. Key repeats are ignored, and a pause cancels a player's hold. When the pennant climbs, flies and drops, and that its words cover no ring in eight small windows. |
+| A call is right exactly when the water had slackened | The caller gets the lantern if the current was below full at the call, and otherwise the rival does. A tie earns nothing. There's no verdict until the title card. With two players, the pennants give nothing away: until the card, they don't depend on the reel. | That the slackening begins 5 s before the turn. The verdict's words and its rounding. A right call and a false one leave the same words and lanterns on the page until the card. |
+| Computer crews call | Each plans its call within the range given under "Calling the turn". | It then calls at that moment, with the same pennant as a player, even after a pause. The Trickster's range is the same for early turns and late ones. |
+| A player who could win the lantern can see how | A player is due a reminder exactly from 8 s until the first call or the title card, and a computer crew never is. If a player's own call wins them the lantern, the reminder was due as they pressed. With two players, it gives nothing away: until the card, it doesn't depend on the reel. | The page shows it when it's due, with the crew's own key, on all three nights and through a pause. It's smaller than the advice. In fourteen windows, from 320 by 256 to 1280 by 720, it's wholly on the screen and clear of the captions, controls, rings, boats, pennants and close-up. |
+| Each lantern is awarded once | A crew has just the lanterns that it earned: two for each win, one for each dead heat, and one for each call that went its way. A finished night can't be scored again. | The page scores each night from its race and its verdict, and shows those figures while racing and in the results. |
+| The festival goes to the most lanterns, and then races | Its winner is always the one that three nights would give, and the third night is skipped exactly when it couldn't change that. Its reels are consecutive. Its outcome is given just once, as its last race is scored. | The titles' tallies, across reloads and two tabs, and which festivals count. |
+| The nights differ, and read alike | Nothing. | Each has its own sky, and only the second has floats. At 1280 by 720, rings stand out and the crowd is seen to rise on all three. The tests of the lanes' hyacinths, ripples and reflections are run on all three. |
 
 The reminder's contrast on each night was only judged from pictures. It can overlap its neighbors in a window that's under 256 pixels high, or under 320 wide and no more than about 400 high.
 
