@@ -30,3 +30,32 @@ I drove the built page in Chromium, by key, mouse and emulated touch, in real ti
 3. **Obeying the reminder as it appears gives the rival the lantern.** On reel 9, holding A at 8 s is a false alarm. README.md says so, but the reminder is for people who skipped the titles, and it doesn't mention the water.
 4. **Even strokes only travel farthest if they're 0.45 to 0.8 s apart.** Over 14 s, gaps of 0.5 and 0.7 s by turns reach 127 m. Even gaps of 0.35 s reach 115 m, and even gaps of 1.2 s reach 124 m. SPEC.md and the opening titles give no range.
 5. **Some captions overlap on small touch screens.** At 320 by 454, the A and L labels clip the lower advice. At 568 by 320, Pause clips the upper advice in the second countdown. At 280 by 374, the A label clips the lower reminder, which README.md allows.
+
+## 2027-01-08, a second review, at 20e3df1
+
+I looked where the review above didn't, which was mostly at what the browser can do to the page. I drove the built page in Chromium, by key, mouse and emulated touch, in real time and on a stepped clock. The code hasn't changed since that review, and I didn't try its bugs again.
+
+- **The hardest rhythms can be matched.** In 12 races on reels 9 and 10, the rival left the closest rings that it could, or bursts, clashes or random gaps, up to the last 0.01 s before the turn. Presses that were 34 ms early and late by turns struck all 478 rings cleanly.
+- **Also tried, with no bug:** the titles, title card and results in 19 window sizes, which sound is started when, Shift and the letters of other keyboard layouts, the focus from card to card, double clicks on the cards' buttons, and leaving the page and coming back. If the saved tallies can't be read, they all start again without a word, but the old text is kept.
+- **Not tried:** a real phone or graphics card, another browser, a screen reader, or listening to the sound.
+
+### Bugs
+
+**1. If the browser resets its graphics, the hyacinths vanish and don't come back.**
+
+- *Input:* two players on reel 9. During the race or a pause, the browser loses its canvases and restores them, as it may after a graphics driver's reset. To make it do so, I started Chromium with `--enable-gpu --use-angle=swiftshader --enable-unsafe-swiftshader --ignore-gpu-blocklist --enable-gpu-rasterization`, and sent the DevTools command `Browser.crashGpuProcess`.
+- *Right answer:* the whole picture comes back, as the boats, rings and water do. SPEC.md announces the turn by the hyacinths and the crowd, and the titles say "Watch the hyacinths". A lantern depends on reading them.
+- *What it did:* the race went on with no hyacinth in either lane or in the close-up, and no seated crowd, city or sun. Only the hyacinths' streaks were left, and nothing said that anything was wrong. That was in two tries of two, at 1280 by 720 and 640 by 360. In the second I played on, and they were still missing on the next night, along with the lantern floats, and in a new festival. Resizing the window brought them back.
+
+**2. On a touch screen, a pinch on a card leaves the race zoomed in, with one crew's rings off the screen.**
+
+- *Input:* two players on reel 9, by touch at 390 by 800, and both row. While "The river turns!" is showing, fingers land at (120, 600) and (270, 600), and each slides 30 px outward. Once the card has gone, they pinch inward to undo it.
+- *Right answer:* the race isn't zoomed, or else the zoom can be undone. The same slide does nothing going out, and README.md says that you see a ring coming for at least a second.
+- *What it did:* the page zoomed to 1.32 times, and stayed so until the race was over. The Naga's rings were below the screen's edge all the way home, while the Hamsa could see its own. Pause was off the screen too. Pinching inward did nothing in the countdown, and coming home it cost both crews a splash. It worked on the result's card.
+- *From the titles too:* zooming in to read them, and then tapping "Two players", starts a race that's stuck in the same way. The lower lane's boat, the close-up and Pause were all off the screen. On the title card, a slide of 15 px by each finger was too little to zoom.
+
+### For the owner to decide
+
+1. **"Carry on" restarts the race at once, and on a phone the pause hides one crew's rings.** At 390 by 800 and 740 by 340, its card covers the upper lane's rings, and not the lower's. I paused with the Hamsa 0.1 s from a ring, and it had "Missed" within 0.25 s of "Carry on". Either player can pause and carry on, so one can do this to the other.
+2. **Following the hoop can lead a player out of even strokes.** The advice is to tap "each time the hoop closes", but the hoop repeats the last gap, so a small error adds up. On reel 10, a player who's always 20 ms early is "Rushed" from the ninth stroke on, and reaches 222 m in place of 229. One who's always 20 ms late is "Slow" from the twelfth, though that costs under a meter.
+3. **In a high-contrast theme, the cards lose their backgrounds.** With Chromium's forced colors emulated, the words can still be read, but the result's strips and their key are lost in the scenery. In the dark theme, Sound is also a blank square while it's on.
