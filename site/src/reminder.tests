@@ -1,6 +1,6 @@
 // These read the reminder of how to call. Reel 9 turns at 14.02 s, and reel 10 at 21.64 s.
 import test_tabs { BrowserTab, becomes_true, css, role, wait }
-import ./playing { SlowFrames, begin_night, begin_race, hold, open_titles }
+import ./playing { SlowFrames, begin_night, begin_race, hold, open_phone, open_titles }
 import ./projector { Frames }
 import ./rules/crew { Crew }
 
@@ -35,6 +35,37 @@ test "if nobody holds, each lane names its own key from 8 s until the title card
     expect tab.texts(css(".reminder kbd")) == if is_shown { ["A", "L"] } else { [] }
     expect tab.count(role(:timer)) == if at is -1500 | 18_500 { 1 } else { 0 }
   }
+}
+
+const both_in_full: List<Text> = [
+  "naga: When the water slows, hold A to call the turn",
+  "hamsa: When the water slows, hold L to call the turn",
+]
+
+test "the reminder says to wait for the water, in the same words before and after that slows" {
+  set_time_limit(5m)
+  (reel, slowed_at) = each((10, 21s), (9, 13s))
+  is_touch = each(true, false)
+  tab = if is_touch { open_phone(100, 100) } else { open_titles() }
+  tab.visit("/?reel={reel}")
+  tab.press("enter")
+  wait(3s + 7900ms)
+  if is_touch { tab.resize(390, 800) } else { tab.resize(1280, 720) }
+  expect reminders(tab) == []
+  wait(110ms)
+  expect reminders(tab) == both_in_full
+  wait(slowed_at - 8010ms)
+  expect reminders(tab) == both_in_full
+}
+
+test "holding as soon as the reminder appears is a false alarm" {
+  set_time_limit(3m)
+  tab = begin_race()
+  wait(8s)
+  hold(tab, "a", 550)
+  wait(5500ms)
+  expect tab.texts(css(".verdict"))
+    == ["The Black Naga called 5.5 s ahead. False alarm! The White Hamsa gets the lantern."]
 }
 
 test "the reminders stay while a pennant climbs, and go at the call" {
