@@ -277,6 +277,7 @@ fn covers_close_up(box: BoundingBox, width: Int, height: Int) -> Bool {
 
 fn expect_clear_reminders(tab: BrowserTab, width: Int, height: Int) {
   tab.resize(width, height)
+  expect_whole_advice(tab)
   others = tab.bounding_boxes(css("p, button, .pad span"))
   for lane in Crew.all {
     box = tab.bounding_box(css(".lane-{lane.name} .reminder"))
@@ -286,6 +287,16 @@ fn expect_clear_reminders(tab: BrowserTab, width: Int, height: Int) {
     expect others.filter(other => other.overlaps(box)) == [box]
     expect Painted.all.filter(part => part.box(lane, F64(width), F64(height)).overlaps(box)) == []
     expect not covers_close_up(box, width, height)
+  }
+}
+
+// Whatever the window, a player is told what to wait for as well as what to hold.
+fn expect_whole_advice(tab: BrowserTab) {
+  for lane in Crew.all {
+    [words] = tab.texts(css(".lane-{lane.name} .reminder")) else panic("a lane has one reminder")
+    expect ["water slows", "hold {lane.key.lower_ascii()} "].all(
+      part => words.lower_ascii().contains(part)
+    )
   }
 }
 
