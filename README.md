@@ -34,8 +34,8 @@ A festival is three nights, with one race each, on consecutive reels: dusk, the 
 - **Only the race's first call counts.** It's right if the current has begun to slacken, which is less than 5 s before the turn, and the caller gets the lantern. Otherwise it's a false alarm, and the rival gets it. If nobody calls, or both first call in the same 0.01 s, nobody does.
 - **The title card gives the verdict,** and nothing does before it. It rounds to a tenth of a second, so "5.0 s ahead" can be either.
 - **Computer crews call too,** at a moment that the reel settles, without missing a stroke. The Champion calls 2.5 to 3.5 s before the turn, and the Ferryman 0.5 to 1.5 s before it. The Trickster guesses, 12 to 18 s after the drum, and so is sometimes too late to call at all. A pause doesn't cancel their holds, or you could rob them of every call.
-- **A player's lane reminds them how,** with "Hold A to call the turn" or "Hold L to call the turn". It shows on every night from 8 s after the drum, until either crew has called or the title card comes. Nothing else removes it, it makes no sound, and a computer crew's lane never has it.
-- **The reminder says how, and not when.** It comes at the same moment on every reel, or it would give the turn away before the water did. So holding as soon as it appears is a false alarm. No hold wins before 8.51 s, even on the earliest reel, and the half second to spare covers a slow frame.
+- **A player's lane reminds them how,** with "When the water slows, hold A to call the turn", or the same with L. A window that's too small for that has "Hold A when water slows". It shows on every night from 8 s after the drum, until either crew has called or the title card comes. Nothing else removes it, it makes no sound, and a computer crew's lane never has it.
+- **The reminder says what to watch for, and not that it's time.** It comes at the same moment and in the same words on every reel, whatever the water does, or it would give the turn away before the water did. So holding as soon as it appears is a false alarm. No hold wins before 8.51 s, even on the earliest reel, and the half second to spare covers a slow frame.
 
 ### Reels
 
@@ -95,7 +95,7 @@ The proofs cover the rules in site/src/rules, and the sums that place a ring in 
 | Half a second's hold is a call | Take a race for two in which nobody has called and the rival isn't holding. A press calls exactly when it comes at 5 s or later, and its 0.5 s hold ends before the title card. In any race, pressing or letting go leaves the rival's hold alone, and nothing replaces the first call. | Which of two holds calls first, ties, and calling against a computer crew. A hold ends when its own key or finger lets go, even between frames. Key repeats are ignored, and a pause cancels a player's hold. When the pennant climbs, flies and drops, and that its words cover no ring in eight small windows. |
 | A call is right exactly when the water had slackened | The caller gets the lantern if the current was below full at the call, and otherwise the rival does. A tie earns nothing. There's no verdict until the title card. With two players, the pennants give nothing away: until the card, they don't depend on the reel. | That the slackening begins 5 s before the turn. The verdict's words and its rounding. A right call and a false one leave the same words and lanterns on the page until the card. |
 | Computer crews call | Each plans its call within the range given under "Calling the turn". | It then calls at that moment, with the same pennant as a player, even after a pause. The Trickster's range is the same for early turns and late ones. |
-| A player who could win the lantern can see how | A player is due a reminder exactly from 8 s until the first call or the title card, and a computer crew never is. If a player's own call wins them the lantern, the reminder was due as they pressed. With two players, it gives nothing away: until the card, it doesn't depend on the reel. | The page shows it when it's due, with the crew's own key, on all three nights and through a pause. It's smaller than the advice. In fourteen windows, from 320 by 256 to 1280 by 720, it's wholly on the screen and clear of the captions, controls, rings, boats, pennants and close-up. |
+| A player who could win the lantern can see how | A player is due a reminder exactly from 8 s until the first call or the title card, and a computer crew never is. If a player's own call wins them the lantern, the reminder was due as they pressed. With two players, it gives nothing away: until the card, it doesn't depend on the reel. | The page shows it when it's due, with the crew's own key, on all three nights and through a pause. Its words are the same on two reels, before and after the water slows. It's smaller than the advice. In sixteen windows, from 320 by 256 to 1280 by 720, it names the water, and is wholly on the screen and clear of the captions, controls, rings, boats, pennants and close-up. |
 | Each lantern is awarded once | A crew has just the lanterns that it earned: two for each win, one for each dead heat, and one for each call that went its way. A finished night can't be scored again. | The page scores each night from its race and its verdict, and shows those figures while racing and in the results. |
 | The festival goes to the most lanterns, and then races | Its winner is always the one that three nights would give, and the third night is skipped exactly when it couldn't change that. Its reels are consecutive. Its outcome is given just once, as its last race is scored. | The titles' tallies, across reloads and two tabs, and which festivals count. |
 | The nights differ, and read alike | Nothing. | Each has its own sky, and only the second has floats. At 1280 by 720, rings stand out and the crowd is seen to rise on all three. The tests of the lanes' hyacinths, ripples and reflections are run on all three. |

@@ -102,6 +102,8 @@ p {
   white-space: nowrap;
 }
 
+.in-short { display: none }
+
 /* The numbered circle of a film's leader. */
 .countdown {
   top: 50%;
@@ -149,9 +151,16 @@ p {
   .reminder { padding: 0 0.3em 2px; border: 0 }
 }
 
-/* Any larger, and it would reach the left thumb's label. */
-@media (max-width: 339px) and (max-height: 399px) {
-  .reminder { font-size: 12px }
+/* The full wording would reach a thumb's label, or run off the screen. */
+@media (max-width: 559px) and (max-height: 399px), (max-width: 319px) and (max-height: 453px) {
+  .in-full { display: none }
+  .in-short { display: inline }
+}
+
+/* Any larger or looser, and even the short one would reach that label. */
+@media (max-width: 359px) and (max-height: 399px), (max-width: 319px) {
+  .reminder { padding-inline: 0.15em; font-size: 12px }
+  .reminder kbd { padding-inline: 0.15em }
 }
 
 /* There's no room over the pennant here, but going out there's no ring under a boat. */

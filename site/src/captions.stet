@@ -71,7 +71,12 @@ view Lane(lane: Crew) {
       <p class="cry" role="status">"Calls the turn!"</p>
     }
     if game.screening.reminds(crew) {
-      <p class="reminder">"Hold " <kbd>{crew.key}</kbd> " to call the turn"</p>
+      <p class="reminder">
+        <span class="in-full">
+          "When the water slows, hold " <kbd>{crew.key}</kbd> " to call the turn"
+        </span>
+        <span class="in-short">"Hold " <kbd>{crew.key}</kbd> " when water slows"</span>
+      </p>
     }
     if race.ticks_to_start() is not none and not game.screening.is_piloted(crew) {
       <p class="advice">

@@ -300,6 +300,9 @@ fn expect_whole_advice(tab: BrowserTab) {
   }
 }
 
+// Any narrower, and these would need the shorter wording or the smaller letters.
+const tightest: List<(Int, Int)> = [(560, 256), (360, 300)]
+
 test "the reminders are wholly on the screen, and cover nothing that matters" {
   set_time_limit(5m)
   is_touch = each(true, false)
@@ -315,7 +318,8 @@ test "the reminders are wholly on the screen, and cover nothing that matters" {
   tab.key_down("a")
   row(tab, "l", [400])
   expect tab.texts(css(".call")) == ["Even", "Even"]
-  sizes = [(1280, 720), (390, 800), (740, 340), (320, 300), (320, 320), (375, 553)] + cramped
+  sizes =
+    [(1280, 720), (390, 800), (740, 340), (320, 300), (320, 320), (375, 553)] + cramped + tightest
   for (width, height) in sizes { expect_clear_reminders(tab, width, height) }
 
   // This is the widest word.

@@ -6,7 +6,13 @@ import ./rules/crew { Crew }
 
 with test_tabs
 
-const both: List<Text> = ["naga: Hold A to call the turn", "hamsa: Hold L to call the turn"]
+const both_in_full: List<Text> = [
+  "naga: When the water slows, hold A to call the turn",
+  "hamsa: When the water slows, hold L to call the turn",
+]
+
+// Most of these tests use a window that only has room for the short wording.
+const both: List<Text> = ["naga: Hold A when water slows", "hamsa: Hold L when water slows"]
 
 // Each reminder, after the name of its lane.
 fn reminders(tab: BrowserTab) -> List<Text> {
@@ -36,11 +42,6 @@ test "if nobody holds, each lane names its own key from 8 s until the title card
     expect tab.count(role(:timer)) == if at is -1500 | 18_500 { 1 } else { 0 }
   }
 }
-
-const both_in_full: List<Text> = [
-  "naga: When the water slows, hold A to call the turn",
-  "hamsa: When the water slows, hold L to call the turn",
-]
 
 test "the reminder says to wait for the water, in the same words before and after that slows" {
   set_time_limit(5m)
@@ -119,7 +120,7 @@ test "a lone player is reminded until the Champion calls, and the Champion never
   tab = open_titles()
   tab.click("The Champion")
   wait(3s + 10s)
-  expect reminders(tab) == ["naga: Hold A to call the turn"]
+  expect reminders(tab) == ["naga: Hold A when water slows"]
   wait(2s)
   expect tab.texts(css(".lane-hamsa .cry")) == ["Calls the turn!"] and reminders(tab) == []
 }
