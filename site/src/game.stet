@@ -4,11 +4,9 @@ import ./history
 import ./rules/crew { Both, Crew }
 import ./rules/festival { Festival, Night, Score }
 import ./rules/pilot { Pilot, Skipper }
+import ./rules/race_clock { RaceClock }
 import ./rules/river { Reel, last_reel }
 import ./rules/screening { Screening }
-
-// If the browser stalls for longer than this many milliseconds, the race waits for it.
-const longest_stall = 300.0
 
 // Behind the opening titles, the computer races itself.
 pub type Mode = titles | racing | paused
@@ -26,11 +24,7 @@ pub live is_under_way = @mode != :titles and @screening.race.outcome() is none
 // Who rows the Hamsa, unless it's a second player.
 var rival: Skipper? = none
 
-// The time on the browser's clock that the race has been run up to.
-var shown_until: F64? = none
-
-// How much more of a stall the race will run through, before the next frame or press.
-var stall_left = longest_stall
+var clock = RaceClock()
 
 // Each crew's latest press, which is the only one that it can be holding.
 var grips: Both<Grip?> = Both { naga: none, hamsa: none }
@@ -75,18 +69,12 @@ pub fn resume() {
   if @mode == :paused { @mode = :racing }
 }
 
-pub fn run_until(time: F64) {
-  catch_up(time)
-  @stall_left = longest_stall
-}
+// This brings the race up to date for a picture that's about to be drawn.
+pub fn show_picture(time: F64) { run_for(@clock.show_picture(time)) }
 
-fn catch_up(time: F64) {
-  from = @shown_until else time
-  @shown_until = max(from, time)
+fn run_for(ms: F64) {
   if @mode == :paused { return }
 
-  ms = (time - from).clamp(0.0, @stall_left)
-  @stall_left -= ms
   @screening.advance(ms)
   if @mode == :titles {
     if @screening.is_over() { @screening = demonstration() }
@@ -102,7 +90,7 @@ fn catch_up(time: F64) {
 // A press is judged at the time when it happened, and not at the frame before.
 pub fn press(crew: Crew, grip: Grip, time: F64) {
   if @mode != :racing { return }
-  run_until(time)
+  run_for(@clock.press(time) else return)
   @screening.press(crew)
   @grips.of(crew) = grip
 }
@@ -112,7 +100,7 @@ pub fn let_go(grip: Grip, time: F64) {
   if @mode != :racing { return }
   for crew in Crew.all {
     if @grips.of(crew) != grip { continue }
-    catch_up(time)
+    run_for(@clock.catch_up(time))
     @screening.let_go(crew)
   }
 }

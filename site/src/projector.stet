@@ -32,7 +32,7 @@ fn project(canvas: HTMLCanvasElement) {
   loop {
     time = await Window.next_frame()
     if not Frames.is_shown(time) { continue }
-    game.run_until(time)
+    game.show_picture(time)
     Film { pen, backdrop, night: game.night }.draw(Screen.measure(), game.screening, splice())
   }
 }

@@ -64,3 +64,57 @@ test "keeping the beat through a stall makes no stroke, and each boat goes just 
       == [3.0, 9.0]
   }
 }
+
+type Input = key | finger | mouse
+
+// Presses for the Hamsa, and lets go.
+fn press_by(tab: BrowserTab, input: Input) {
+  match input {
+    :key => tab.press("l")
+    :finger => tab.tap(css(".pad-hamsa"))
+    :mouse => tab.click(css(".pad-hamsa"))
+  }
+}
+
+test "no way of pressing does anything after a stall's first 0.3 s, even after a pause" {
+  set_time_limit(5m)
+  input = each(Input.key, Input.finger, Input.mouse)
+  tab = begin_race()
+  stall(() => {
+    wait(300ms)
+    press_by(tab, input)
+    for _ in 0..3 {
+      wait(10ms)
+      press_by(tab, input)
+      tab.press("escape")
+      tab.click("Carry on")
+      wait(500ms)
+      press_by(tab, input)
+    }
+  })
+
+  // Both have drifted from 2 m out for 0.3 s, and then the Hamsa made its one stroke.
+  expect tab.texts(css(".call")) == ["Even"]
+  expect distances(tab) == ["Black Naga 3 m out", "White Hamsa 3 m out"]
+  wait(500ms)
+  expect distances(tab) == ["Black Naga 4 m out", "White Hamsa 8 m out"]
+}
+
+test "while the race waits, a press neither begins a hold nor ends one, but letting go does" {
+  set_time_limit(5m)
+  (is_held, is_let_go, is_call) =
+    each((false, false, false), (true, false, true), (true, true, false))
+  tab = begin_race()
+  wait(10s)
+  if is_held { tab.key_down("a") }
+  stall(() => {
+    wait(400ms)
+    tab.finger_down(css(".pads"), 50.0, 250.0)
+    if is_held and not is_let_go { tab.finger_up() }
+    if is_let_go { tab.key_up("a") }
+    wait(400ms)
+  })
+
+  wait(1s)
+  expect tab.count(css(".cry")) == Int(is_call)
+}
