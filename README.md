@@ -17,7 +17,9 @@ It needs Node 22.15 or later, and its page tests need Chromium. Stet's pages are
 - **Coming home,** press as each ring meets the line that hangs from your prow. You see it coming for at least a second. Its bright heart keeps your speed, and a whole ring's rim costs a little. A broken ring's rim is a *snag*, which holds you to 50% for 0.5 s. Either way the ring counts as struck, and your next press replaces the penalty. A missed ring holds you to 45% for 1.5 s, and a splash in open water to 30% for a second, or until you strike a ring.
 - **The first boat over the line wins.** If both cross in the same 0.01 s, it's the one that's farther over. The result counts each crew's snags, and has a strip of the rings that it inherited, with a key.
 
-A press, or letting go, is judged by when it was made, or by the latest frame if that's later. A pause begins at the latest frame or press. If the browser stalls for over 0.3 s, the race waits for it. Leaving the window pauses a race, and only the pause's own buttons or a fresh Escape end a pause.
+A press, or letting go, is judged by when it was made, or by the latest frame if that's later. A pause begins at the latest frame or press. Leaving the window pauses a race, and only the pause's own buttons or a fresh Escape end a pause.
+
+**If the browser stalls,** the race runs at most 0.3 s past the last picture, whatever is pressed, and then waits for the next. A press in the first 0.3 s counts as usual. One during the wait does nothing: it's no stroke, clash, strike or splash, and it neither begins a hold nor cancels one. Letting go still ends a hold. A stall can still spoil an even beat, since it drops strokes and shortens the gap that it falls in.
 
 ### The festival
 
@@ -56,7 +58,7 @@ This is how often a stutter beats even strokes on reels 1 to 1,000, between comp
 The proofs cover the rules in site/src/rules, and the sums that place a ring in the frame and size the close-up. These limits apply to all of them:
 
 - **The page is only tested.** That's the keys, touch, pauses, the browser's clock, and everything that's shown.
-- **Times are on the race's own clock,** which counts in steps of 0.01 s. If the browser stalls, a gap between two presses can count as shorter than it was. REVIEWS.md has a bug about that.
+- **Times are on the race's own clock,** which counts in steps of 0.01 s. It stands still while the race waits for a stalled browser.
 - **How computer crews row is only tested.** So is passing a player's presses on to a race against one.
 - **They don't rule out a crash,** such as from running out of memory.
 
@@ -82,6 +84,7 @@ The proofs cover the rules in site/src/rules, and the sums that place a ring in 
 |-|-|-|
 | Hammering loses to good timing | On any reel, a crew that hammers all through either leg loses to good timing by at least 90 m, whatever it does on the other leg. Hammering all the way out makes just one stroke. Hammering home, from the very start of that leg, strikes no ring and makes at most a third of top speed. Nothing beats good timing with a perfect start, and a rival loses to that by making just two presses under 0.3 s apart, anywhere on either leg. | Pressing blindly at a fixed gap of up to 0.33 s, for either leg, loses to the Champion. Doing it for both loses even to the Ferryman. A leg of bursts with rests between them loses to the Champion by a boat's length. |
 | The crews are treated alike | Both boats go by the same rules, and a press only affects its own boat. Swapping the crews' presses swaps the result. If both press in the same 0.01 s, it doesn't matter whose key comes first. | Each key and each side of the screen rows the right boat. A race is the same at any frame rate from 4 a second up, and a press between two frames is judged by when it was made. |
+| A race waits for its picture | The clock that runs a race stops 0.3 s after the latest picture, and no press or release can put that off. It refuses a press that's later than that. | Any earlier press counts, and one from the wait is refused even if it's heard after the next picture. The page goes by that clock for keys, fingers and the mouse, and through a pause. What a wait does to holds. |
 | The first boat home wins | The race ends in the first 0.01 s that leaves a boat on or over the line. A winner is then ahead of the other boat, and a dead heat is exactly level. Nothing changes the race after that. | The result's figures. |
 | The turn is seeded | It comes 14 to 22 s after the drum. The reel alone settles when, and no pressing can move it. | The moment on each of the 9,999 reels stays the same from one version to the next. On two of them, the page shows the card to within 5 ms. |
 | The turn shows in the water first | The current is slackening at least 4 s before the title card, has lost half its speed before the crowd rises, and never picks up again. Things drift with that current and nothing else. An upright phone's close-up is sized at a quarter of its width or more. | On reel 9, the hyacinths slow, the ripples fade and the reflection clears before the crowd rises. That's at 1280 by 720 with nobody rowing. At top speed, the close-up, ripples and reflections are checked there and at 390 by 800. On five upright phones, the close-up has that size and is clear of the rings, boats, captions and controls. |
@@ -109,7 +112,7 @@ Nothing checks how the drums, the bell and the gong sound. The bell goes by the 
 
 ## The code
 
-- site/src/rules has the race, in whole ticks and millimeters, and the calls and the festival. The files named `…_promises.stet` have the claims about whole trips, races and festivals.
+- site/src/rules has the race, in whole ticks and millimeters, and the calls, the festival and the clock. The files named `…_promises.stet` have the claims about whole trips, races and festivals.
 - site/src/picture draws a race on a canvas, beginning at film.stet, and its claims are in layout_promises.stet. There are no image or sound files.
 - site/src has the page. Its state is in game.stet, what it keeps of past festivals is in history.stet, and app.stet stacks its layers.
 

@@ -167,10 +167,10 @@ test "letting go doesn't hurry a race that's waiting for a stalled browser"
     wait(Duration.from_ms(500 - held_ms))
   }
 
-  // With no frames, each press runs the race for 0.3 s. So ten end the countdown, and then there's
-  // one stroke of 3 m and ten rushed ones of 2.25 m.
+  // With no frames, the race only runs for the first 0.3 s of its countdown.
   tab.press("a")
-  expect tab.texts(css(".nameplate")) == ["Black Naga 28 m out", "White Hamsa 9 m out"]
+  expect tab.texts(css(".countdown")) == ["3"]
+  expect tab.texts(css(".nameplate")) == ["Black Naga 2 m out", "White Hamsa 2 m out"]
 }
 
 // The heights above the waterline at which a lane's mast has white cloth, near it and far from it.

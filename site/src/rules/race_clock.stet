@@ -1,31 +1,54 @@
 // How far a race runs at each picture, press and release. Times are milliseconds on the browser's
 // clock, and each method returns how many of them the race should now run for.
 
-// If the browser stalls for longer than this, the race waits for it.
+// A race runs for this long after a picture, and then waits for the next.
 const longest_stall = 300.0
 
 pub type RaceClock {
+  // When the race stops to wait, unless there's another picture by then.
+  waits_from: F64 = 0.0,
   // The time that the race has been run up to.
-  shown_until: F64? = none,
-  // How much more of a stall the race will run through, before the next frame or press.
-  stall_left: F64 = longest_stall,
+  run_to: F64 = 0.0,
+  // When the latest wait began and ended, since a busy browser may only hear a press afterward.
+  last_wait: (F64, F64) = (0.0, 0.0),
 }
+  claim not @run_to > @waits_from
 
 pub fn RaceClock.new() -> RaceClock { RaceClock {} }
 
 pub fn RaceClock.show_picture(edit self, time: F64) -> F64 {
+  claim identical(@waits_from, max(old @waits_from, time + 300.0))
+  claim not result > old @waits_from - old @run_to
+
   ms = @catch_up(time)
-  @stall_left = longest_stall
+  if time > @waits_from {
+    @last_wait = (@waits_from, time)
+    @run_to = time
+  }
+
+  @waits_from = max(@waits_from, time + longest_stall)
   ms
 }
 
-// This is none if the press does nothing.
-pub fn RaceClock.press(edit self, time: F64) -> F64? { @show_picture(time) }
+// Nobody can know what a press was aimed at while the race waited, so for that this is none.
+pub fn RaceClock.press(edit self, time: F64) -> F64? {
+  claim identical(@waits_from, old @waits_from)
+  claim if time > @waits_from { result is none }
+  claim if result is some(ms) {
+    identical(ms, @run_to - old @run_to)
+  } else {
+    identical(self, old self)
+  }
+
+  if time > @waits_from or @last_wait.0 < time < @last_wait.1 { return none }
+  @catch_up(time)
+}
 
 pub fn RaceClock.catch_up(edit self, time: F64) -> F64 {
-  from = @shown_until else time
-  @shown_until = max(from, time)
-  ms = (time - from).clamp(0.0, @stall_left)
-  @stall_left -= ms
-  ms
+  claim identical(@waits_from, old @waits_from)
+  claim identical(result, @run_to - old @run_to)
+
+  from = @run_to
+  @run_to = max(from, min(time, @waits_from))
+  @run_to - from
 }
