@@ -19,6 +19,8 @@ It needs Node 22.15 or later, and its page tests need Chromium. Stet's pages are
 
 A press, or letting go, is judged by when it was made, or by the latest frame if that's later. A pause begins at the latest frame or press. Leaving the window pauses a race, and only the pause's own buttons or a fresh Escape end a pause.
 
+**On a touch screen,** a tap on Pause or Sound works once, as its finger lifts, whatever other fingers are doing. It never rows, and a finger that overlaps it works neither of the pause's buttons.
+
 **If the browser stalls,** the race runs at most 0.3 s past the last picture, whatever is pressed, and then waits for the next. A press in the first 0.3 s counts as usual. One during the wait does nothing: it's no stroke, clash, strike or splash, and it neither begins a hold nor cancels one. Letting go still ends a hold. A stall can still spoil an even beat, since it drops strokes and shortens the gap that it falls in.
 
 ### The festival
@@ -85,6 +87,7 @@ The proofs cover the rules in site/src/rules, and the sums that place a ring in 
 | Hammering loses to good timing | On any reel, a crew that hammers all through either leg loses to good timing by at least 90 m, whatever it does on the other leg. Hammering all the way out makes just one stroke. Hammering home, from the very start of that leg, strikes no ring and makes at most a third of top speed. Nothing beats good timing with a perfect start, and a rival loses to that by making just two presses under 0.3 s apart, anywhere on either leg. | Pressing blindly at a fixed gap of up to 0.33 s, for either leg, loses to the Champion. Doing it for both loses even to the Ferryman. A leg of bursts with rests between them loses to the Champion by a boat's length. |
 | The crews are treated alike | Both boats go by the same rules, and a press only affects its own boat. Swapping the crews' presses swaps the result. If both press in the same 0.01 s, it doesn't matter whose key comes first. | Each key and each side of the screen rows the right boat. A race is the same at any frame rate from 4 a second up, and a press between two frames is judged by when it was made. |
 | A race waits for its picture | The clock that runs a race stops 0.3 s after the latest picture, and no press or release can put that off. It refuses a press that's later than that. | Any earlier press counts, and one from the wait is refused even if it's heard after the next picture. The page goes by that clock for keys, fingers and the mouse, and through a pause. What a wait does to holds. |
+| Either player can pause | Nothing. | At 390 by 800, a tap on Pause or Sound works just once, in every order that it can overlap another finger, going out and on the title card. |
 | The first boat home wins | The race ends in the first 0.01 s that leaves a boat on or over the line. A winner is then ahead of the other boat, and a dead heat is exactly level. Nothing changes the race after that. | The result's figures. |
 | The turn is seeded | It comes 14 to 22 s after the drum. The reel alone settles when, and no pressing can move it. | The moment on each of the 9,999 reels stays the same from one version to the next. On two of them, the page shows the card to within 5 ms. |
 | The turn shows in the water first | The current is slackening at least 4 s before the title card, has lost half its speed before the crowd rises, and never picks up again. Things drift with that current and nothing else. An upright phone's close-up is sized at a quarter of its width or more. | On reel 9, the hyacinths slow, the ripples fade and the reflection clears before the crowd rises. That's at 1280 by 720 with nobody rowing. At top speed, the close-up, ripples and reflections are checked there and at 390 by 800. On five upright phones, the close-up has that size and is clear of the rings, boats, captions and controls. |

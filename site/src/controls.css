@@ -43,6 +43,7 @@
   right: calc(44 * var(--unit));
   display: flex;
   gap: 8px;
+  touch-action: none;
 }
 
 .tools button { border: 1px solid var(--pewter); background: var(--soot) }

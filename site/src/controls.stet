@@ -1,4 +1,5 @@
 // The ways of playing: keys, fingers, and stopping for a while.
+import browser
 import icons { Icon }
 import widgets/dialog
 import ./game { Grip }
@@ -61,20 +62,42 @@ pub view Pads() {
 pub view Toolbar() {
   <div class="tools">
     if game.is_under_way {
-      <button class="icon" aria-label="Pause" title="Pause (Esc)" on.click={game.pause()}>
+      <Tool aria-label="Pause" title="Pause (Esc)" on.use={game.pause()}>
         <Icon name={icons.pause}/>
-      </button>
+      </Tool>
     }
-    <button
-      class="icon"
-      aria-label="Sound"
-      title="Sound"
-      aria-pressed={sound.is_on}
-      on.click={sound.toggle()}
-    >
+    <Tool aria-label="Sound" title="Sound" aria-pressed={sound.is_on} on.use={sound.toggle()}>
       <Icon name={if sound.is_on { icons.volume_2 } else { icons.volume_x }}/>
-    </button>
+    </Tool>
   </div>
+}
+
+// A browser makes no click of a tap while another finger is down, as one usually is in a race. So
+// this works as its own finger lifts, and prevents the click that would work it a second time.
+view Tool(on.use, children: view(), ...button) {
+  <button
+    class="icon"
+    on.click={on.use()}
+    on.touchend.prevent={if is_tap(browser.event_of(event.handle)) { on.use() }}
+    ...
+  >
+    children()
+  </button>
+}
+
+// A browser gives a button the fingers that land just beside it, so they may lift this far off.
+const tap_margin = 16.0
+
+// Whether a finger that landed on the button is lifting from it, and hasn't slid away.
+fn is_tap(event: Event?) -> Bool {
+  lift = event?.as<TouchEvent>() else return false
+  button = lift.current_target?.as<Element>() else return false
+  box = button.get_bounding_client_rect()
+  lift.changed_touches.any(finger => {
+    button.contains(finger.target.as<Node>())
+      and box.left - tap_margin <= finger.client_x <= box.right + tap_margin
+      and box.top - tap_margin <= finger.client_y <= box.bottom + tap_margin
+  })
 }
 
 // A tap outside an AlertDialog doesn't close it, which matters if the other player is still rowing.

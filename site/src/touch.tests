@@ -81,7 +81,9 @@ test "a tap on Pause or Sound works just once, however another finger overlaps i
     expect tab.attribute("Sound", "aria-pressed") != was_on
     tap(tab, "Pause", other)
     expect tab.is_visible("Carry on")
-    tab.tap("Carry on")
+
+    // Chromium would take a tap that came this soon after a slide as stopping a fling.
+    tab.click("Carry on")
   }
 }
 
