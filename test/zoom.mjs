@@ -6,6 +6,9 @@ import { withTab } from "./lib/chromium.mjs"
 
 const phone = { width: 390, height: 800, isPhone: true }
 
+// A computer's browser ignores the limit that a page puts on its zoom.
+const computer = { ...phone, isPhone: false }
+
 const zoom = tab => tab.run(() => Math.round(100 * visualViewport.scale) / 100)
 const shows = (tab, selector) => tab.run(it => document.querySelector(it) !== null, selector)
 
@@ -56,6 +59,25 @@ async function assertAllOnScreen(tab) {
   })))
 }
 
+async function zoomIn(tab) {
+  await pinch(tab, 60, 110, 400)
+  assert.ok(await zoom(tab) > 1.1, "a card can be zoomed")
+}
+
+// A phone does this by itself. A computer needs a pinch inward, and only that way works.
+async function assertZoomIsUndone(tab, device) {
+  if (!device.isPhone) {
+    const before = await zoom(tab)
+    await pinch(tab, 40, 120)
+    assert.ok(await zoom(tab) <= before, "a race can't be zoomed any farther")
+    await pinch(tab, 170, 40)
+  }
+
+  await assertAllOnScreen(tab)
+  await pinch(tab, 40, 120)
+  await assertAllOnScreen(tab)
+}
+
 test("a pinch on the title card leaves the trip home all on the screen", () => {
   return withTab(phone, async tab => {
     await tap(tab, ".opening .primary")
@@ -70,10 +92,52 @@ test("a pinch on the title card leaves the trip home all on the screen", () => {
 
 test("a race that's begun from zoomed titles is all on the screen by the drum", () => {
   return withTab(phone, async tab => {
-    await pinch(tab, 75, 105)
-    assert.ok(await zoom(tab) > 1.1)
+    await zoomIn(tab)
     await tap(tab, ".opening .primary")
     await tab.wait(3000)
     await assertAllOnScreen(tab)
   })
 })
+
+// Each is a time from the drum, and something that only shows then. Nobody rows, so the boats cross
+// the line at about 24 s.
+const scenes = [
+  [-2000, ".countdown"], [9000, ".reminder"], [14_500, ".intertitle"], [16_500, ".pads"],
+  [17_250, "main:not(:has(.lane))"], [19_000, ".countdown"], [21_000, ".pads"],
+  [24_500, "main:not(:has(.pads, .billing))"],
+]
+
+for (const [name, device] of Object.entries({ phone, computer })) {
+  test(`on a ${name}, no scene of a race can be zoomed, but its result can`, () => {
+    return withTab(device, async tab => {
+      await tap(tab, ".opening .primary")
+      let now = -3000
+      for (const [at, selector] of scenes) {
+        await tab.wait(at - now)
+        now = at
+        assert.ok(await shows(tab, selector), `${selector} shows at ${at} ms`)
+        await pinch(tab, 40, 120)
+        assert.equal(await zoom(tab), 1, `the zoom at ${at} ms`)
+      }
+
+      await tab.wait(3000)
+      await zoomIn(tab)
+      await tap(tab, ".billing .primary")
+      await assertZoomIsUndone(tab, device)
+    })
+  })
+
+  test(`on a ${name}, the titles and a pause can be zoomed, and the race isn't left so`, () => {
+    return withTab(device, async tab => {
+      await zoomIn(tab)
+      await tap(tab, ".opening .primary")
+      await assertZoomIsUndone(tab, device)
+      await tab.wait(4000)
+      await tap(tab, "[aria-label=Pause]")
+      await zoomIn(tab)
+      await tap(tab, "dialog .primary")
+      assert.ok(!await shows(tab, "dialog"))
+      await assertZoomIsUndone(tab, device)
+    })
+  })
+}
