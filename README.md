@@ -21,6 +21,8 @@ A press, or letting go, is judged by when it was made, or by the latest frame if
 
 **On a touch screen,** a tap on Pause or Sound works once, as its finger lifts, whatever other fingers are doing. It never rows, and a finger that overlaps it works neither of the pause's buttons.
 
+**The titles, a pause and the result can be zoomed,** for reading, but no touch zooms a race in, from its first countdown until its result. A race that begins or carries on zoomed in zooms out by itself on a phone. A computer's browser won't do that, so there a pinch inward undoes it. That one pinch is the browser's once it has begun, so fingers that turn and spread again without lifting do zoom back in.
+
 **If the browser stalls,** the race runs at most 0.3 s past the last picture, whatever is pressed, and then waits for the next. A press in the first 0.3 s counts as usual. One during the wait does nothing: it's no stroke, clash, strike or splash, and it neither begins a hold nor cancels one. Letting go still ends a hold. A stall can still spoil an even beat, since it drops strokes and shortens the gap that it falls in.
 
 ### The festival
@@ -88,6 +90,7 @@ The proofs cover the rules in site/src/rules, and the sums that place a ring in 
 | The crews are treated alike | Both boats go by the same rules, and a press only affects its own boat. Swapping the crews' presses swaps the result. If both press in the same 0.01 s, it doesn't matter whose key comes first. | Each key and each side of the screen rows the right boat. A race is the same at any frame rate from 4 a second up, and a press between two frames is judged by when it was made. |
 | A race waits for its picture | The clock that runs a race stops 0.3 s after the latest picture, and no press or release can put that off. It refuses a press that's later than that. | Any earlier press counts, and one from the wait is refused even if it's heard after the next picture. The page goes by that clock for keys, fingers and the mouse, and through a pause. What a wait does to holds. |
 | Either player can pause | Nothing. | At 390 by 800, a tap on Pause or Sound works just once, in every order that it can overlap another finger, going out and on the title card. |
+| A race isn't left zoomed in | Nothing. | At 390 by 800, as a phone and as a computer, a pinch zooms no scene of a race. The titles, a pause and the result can be zoomed, and the race that follows each gets the whole screen back. |
 | The first boat home wins | The race ends in the first 0.01 s that leaves a boat on or over the line. A winner is then ahead of the other boat, and a dead heat is exactly level. Nothing changes the race after that. | The result's figures. |
 | The turn is seeded | It comes 14 to 22 s after the drum. The reel alone settles when, and no pressing can move it. | The moment on each of the 9,999 reels stays the same from one version to the next. On two of them, the page shows the card to within 5 ms. |
 | The turn shows in the water first | The current is slackening at least 4 s before the title card, has lost half its speed before the crowd rises, and never picks up again. Things drift with that current and nothing else. An upright phone's close-up is sized at a quarter of its width or more. | On reel 9, the hyacinths slow, the ripples fade and the reflection clears before the crowd rises. That's at 1280 by 720 with nobody rowing. At top speed, the close-up, ripples and reflections are checked there and at 390 by 800. On five upright phones, the close-up has that size and is clear of the rings, boats, captions and controls. |
@@ -118,5 +121,6 @@ Nothing checks how the drums, the bell and the gong sound. The bell goes by the 
 - site/src/rules has the race, in whole ticks and millimeters, and the calls, the festival and the clock. The files named `…_promises.stet` have the claims about whole trips, races and festivals.
 - site/src/picture draws a race on a canvas, beginning at film.stet, and its claims are in layout_promises.stet. There are no image or sound files.
 - site/src has the page. Its state is in game.stet, what it keeps of past festivals is in history.stet, and app.stet stacks its layers.
+- test has scripts that drive the built page in Chromium, for what a page test can't do.
 
 It uses Stet's look, icons and dialog. It leaves widgets/shortcuts, since a paddle's key isn't a command: it needs the times of the press and of letting go, must ignore repeats, and goes by its place on a Khmer keyboard. It leaves extra/data_table, since the result is a title card with nothing to sort or filter. Its summary of the nights is two or three fixed rows, which have to stay rows on a phone, where that table's would become cards.

@@ -99,12 +99,10 @@ test("a race that's begun from zoomed titles is all on the screen by the drum", 
   })
 })
 
-// Each is a time from the drum, and something that only shows then. Nobody rows, so the boats cross
-// the line at about 24 s.
+// Each is a time from the drum, and something that only shows then.
 const scenes = [
   [-2000, ".countdown"], [9000, ".reminder"], [14_500, ".intertitle"], [16_500, ".pads"],
   [17_250, "main:not(:has(.lane))"], [19_000, ".countdown"], [21_000, ".pads"],
-  [24_500, "main:not(:has(.pads, .billing))"],
 ]
 
 for (const [name, device] of Object.entries({ phone, computer })) {
@@ -120,7 +118,11 @@ for (const [name, device] of Object.entries({ phone, computer })) {
         assert.equal(await zoom(tab), 1, `the zoom at ${at} ms`)
       }
 
-      await tab.wait(3000)
+      // The film lingers on the finish for 2 s.
+      while (await shows(tab, ".pads")) await tab.wait(500)
+      await pinch(tab, 40, 120)
+      assert.equal(await zoom(tab), 1, "the zoom at the finish")
+      await tab.wait(2000)
       await zoomIn(tab)
       await tap(tab, ".billing .primary")
       await assertZoomIsUndone(tab, device)

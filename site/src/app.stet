@@ -4,6 +4,7 @@ import ./cards { Cards }
 import ./controls { Intermission, Pads, Toolbar }
 import ./game
 import ./projector { EveryFrame, Frames, Picture, Wear }
+import ./zoom { ZoomLimit }
 
 with Frames = EveryFrame {}
 
@@ -12,10 +13,13 @@ view Page() {
   // has the focus is still heard, but loses the time of its press.
   <main
     class="dark"
+    class.running={game.is_running}
+    class.zoomed={zoom.is_zoomed}
     tabindex="-1"
     on.keydown={controls.hear_key(event)}
     on.keyup={controls.hear_key_up(event)}
   >
+    <ZoomLimit/>
     <Picture/>
     if game.mode != :titles and not game.screening.is_over() { <Captions/> }
     if game.is_under_way { <Pads/> }

@@ -4,7 +4,7 @@
   display: flex;
 }
 
-.pad { flex: 1; touch-action: none }
+.pad { flex: 1 }
 .pad span { display: none }
 
 /* The labels sit on the lower lane's bank, where a thumb won't hide any rings. */

@@ -21,6 +21,9 @@ pub var festival = Festival(1)
 pub live night: Night = if @mode == :titles { :floats } else { @festival.night() }
 pub live is_under_way = @mode != :titles and @screening.race.outcome() is none
 
+// This goes on until the result is shown, since the players may tap for a moment past the line.
+pub live is_running = @mode == :racing and not @screening.is_over()
+
 // Who rows the Hamsa, unless it's a second player.
 var rival: Skipper? = none
 
