@@ -1,4 +1,5 @@
-// Opens the built site in Chromium, for what a page test can't do, such as keep a pinch's zoom.
+// Opens the built site in Chromium, for what a page test can't do, such as keep a pinch's zoom
+// or reset the browser's graphics.
 import { spawn } from "node:child_process"
 import { once } from "node:events"
 import { mkdtemp, readFile, rm } from "node:fs/promises"
@@ -7,13 +8,13 @@ import { tmpdir } from "node:os"
 import { join } from "node:path"
 
 // Calls `play` with a tab that shows the titles of reel 9, and then closes the browser.
-export async function withTab({ width, height, isPhone = false }, play) {
+export async function withTab({ width, height, isPhone = false, flags = [] }, play) {
   const server = await serve(process.env.SITE)
   const profile = await mkdtemp(join(tmpdir(), "river-"))
   const chromium = spawn(
     process.env.CHROME_PATH ?? "chromium",
     [
-      "--headless", "--remote-debugging-pipe", `--user-data-dir=${profile}`,
+      "--headless", "--remote-debugging-pipe", `--user-data-dir=${profile}`, ...flags,
       // Root can't have Chromium's sandbox.
       ...(process.getuid() === 0 ? ["--no-sandbox"] : []),
     ],
@@ -81,16 +82,18 @@ function takeOverClock() {
   Object.defineProperty(Event.prototype, "timeStamp", { get: () => now })
   window.nextRealFrame = () => new Promise(requestRealFrame)
   window.wait = async ms => {
-    for (const end = now + ms; now < end; ) {
+    const end = now + ms
+    do {
       now = Math.min(now + 250, end)
       for (const draw of requests.splice(0)) draw(now)
       await new Promise(resolve => setTimeout(resolve))
-    }
+    } while (now < end)
   }
 }
 
 class Tab {
   constructor(send, sessionId) {
+    this.sendToBrowser = send
     this.send = (method, params) => send(method, params, sessionId)
   }
 
@@ -103,6 +106,7 @@ class Tab {
     return result.value
   }
 
+  // Even a wait of 0 draws a frame.
   async wait(ms) {
     await this.run(ms => wait(ms), ms)
     await this.settle()
