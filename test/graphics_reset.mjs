@@ -13,11 +13,14 @@ const flags = [
 const river = "canvas[role=img]"
 
 const click = (tab, selector) => tab.run(it => document.querySelector(it).click(), selector)
+const textOf = (tab, selector) => tab.run(it => document.querySelector(it).innerText, selector)
 
-// Crashes the GPU, and returns when the browser has given the river's canvas back.
+// Crashes the GPU, and returns when the browser has given the river's canvas back. The page has a
+// frame while it's lost.
 async function resetGraphics(tab) {
   await tab.run(river => {
     window.isRestored = false
+    document.querySelector(river).oncontextlost = () => { wait(0) }
     document.querySelector(river).oncontextrestored = () => isRestored = true
   }, river)
   await tab.sendToBrowser("Browser.crashGpuProcess")
@@ -60,11 +63,83 @@ test("the whole picture comes back in a race, and again in a pause on the second
     await tab.wait(3000 + 3000)
     await assertPictureOutlasts(tab, () => resetGraphics(tab))
 
+    // A tiny window is much quicker to paint.
+    await tab.resize(100, 100)
     await tab.wait(24_000)
     await click(tab, ".billing .primary")
     await tab.wait(4000)
-    assert.equal(await tab.run(() => document.querySelector(".night").innerText), "Night 2")
+    await tab.resize(1280, 720)
+    assert.equal(await textOf(tab, ".night"), "Night 2")
     await click(tab, "[aria-label=Pause]")
     await assertPictureOutlasts(tab, () => resetGraphics(tab))
+  })
+})
+
+const small = { width: 410, height: 360 }
+
+// The wear is then painted just once, and not afresh for each frame.
+const askForLessMotion = tab => tab.send("Emulation.setEmulatedMedia", {
+  features: [{ name: "prefers-reduced-motion", value: "reduce" }],
+})
+
+test("both layers of the titles come back after every reset", () => {
+  return withTab({ ...small, flags }, async tab => {
+    await askForLessMotion(tab)
+    for (const layer of [river, ".wear", river, ".wear"]) {
+      await assertPictureOutlasts(tab, () => resetGraphics(tab), layer)
+    }
+  })
+})
+
+// This runs in the page, and lists the pen of every canvas that it makes, shown or not.
+function listPens() {
+  const { getContext } = HTMLCanvasElement.prototype
+  window.pens = []
+  HTMLCanvasElement.prototype.getContext = function (...args) {
+    pens.push(getContext.apply(this, args))
+    return pens.at(-1)
+  }
+}
+
+// So does this. A browser may lose some canvases and keep others, and it resets each like this.
+function wipe(which) {
+  for (const [i, pen] of pens.entries()) {
+    const inPage = pen.canvas.isConnected
+    if ({ inPage, spare: !inPage, everyOther: i % 2 === 1, all: true }[which]) pen.reset()
+  }
+}
+
+test("on each night, the picture comes back whichever canvases are wiped", () => {
+  return withTab({ ...small, setUp: listPens }, async tab => {
+    await askForLessMotion(tab)
+    for (const night of [1, 2, 3]) {
+      await click(tab, ".billing .primary")
+      await tab.wait(3000 + 13_000)
+      assert.equal(await textOf(tab, ".night"), `Night ${night}`)
+      for (const layer of [river, ".wear"]) {
+        for (const which of ["inPage", "spare", "everyOther", "all"]) {
+          await assertPictureOutlasts(tab, () => tab.run(wipe, which), layer)
+        }
+      }
+
+      await tab.wait(22_000)
+    }
+  })
+})
+
+test("a race waits while its canvas is lost, as it does for a stall", () => {
+  return withTab(small, async tab => {
+    const setLost = isLost => tab.run((river, isLost) => {
+      document.querySelector(river).getContext("2d").isContextLost = () => isLost
+    }, river, isLost)
+    await click(tab, ".opening .primary")
+    await tab.wait(3000)
+    await setLost(true)
+    await tab.wait(5000)
+    await setLost(false)
+    await tab.wait(0)
+
+    // It has drifted from 2 m out for 0.3 s, at 2 m a second.
+    assert.match(await textOf(tab, ".nameplate"), /\s3 m out/)
   })
 })

@@ -7,8 +7,9 @@ import { createServer } from "node:http"
 import { tmpdir } from "node:os"
 import { join } from "node:path"
 
-// Calls `play` with a tab that shows the titles of reel 9, and then closes the browser.
-export async function withTab({ width, height, isPhone = false, flags = [] }, play) {
+// Calls `play` with a tab that shows the titles of reel 9, and then closes the browser. `setUp` runs
+// in the page before its own code does.
+export async function withTab({ width, height, isPhone = false, flags = [], setUp = () => {} }, play) {
   const server = await serve(process.env.SITE)
   const profile = await mkdtemp(join(tmpdir(), "river-"))
   const chromium = spawn(
@@ -28,10 +29,11 @@ export async function withTab({ width, height, isPhone = false, flags = [] }, pl
     const tab = new Tab(send, sessionId)
     await tab.send("Page.enable")
     await tab.send("Emulation.setTouchEmulationEnabled", { enabled: true, maxTouchPoints: 5 })
-    await tab.send("Emulation.setDeviceMetricsOverride", {
-      width, height, deviceScaleFactor: 1, mobile: isPhone,
-    })
-    await tab.send("Page.addScriptToEvaluateOnNewDocument", { source: `(${takeOverClock})()` })
+    await tab.resize(width, height, isPhone)
+    for (const code of [takeOverClock, setUp]) {
+      await tab.send("Page.addScriptToEvaluateOnNewDocument", { source: `(${code})()` })
+    }
+
     await tab.send("Page.navigate", { url: `http://127.0.0.1:${server.address().port}/?reel=9` })
     await tab.until(() => document.querySelector(".opening") !== null)
     await tab.wait(250)
@@ -95,6 +97,12 @@ class Tab {
   constructor(send, sessionId) {
     this.sendToBrowser = send
     this.send = (method, params) => send(method, params, sessionId)
+  }
+
+  resize(width, height, isPhone = false) {
+    return this.send("Emulation.setDeviceMetricsOverride", {
+      width, height, deviceScaleFactor: 1, mobile: isPhone,
+    })
   }
 
   // Runs a function in the page.
