@@ -25,6 +25,8 @@ A press, or letting go, is judged by when it was made, or by the latest frame if
 
 **If the browser stalls,** the race runs at most 0.3 s past the last picture, whatever is pressed, and then waits for the next. A press in the first 0.3 s counts as usual. One during the wait does nothing: it's no stroke, clash, strike or splash, and it neither begins a hold nor cancels one. Letting go still ends a hold. A stall can still spoil an even beat, since it drops strokes and shortens the gap that it falls in.
 
+**If the browser resets its graphics,** the race waits in the same way, and the whole picture is back as soon as they're restored.
+
 ### The festival
 
 A festival is three nights, with one race each, on consecutive reels: dusk, the lantern floats, and the full moon.
@@ -91,6 +93,7 @@ The proofs cover the rules in site/src/rules, and the sums that place a ring in 
 | A race waits for its picture | The clock that runs a race stops 0.3 s after the latest picture, and no press or release can put that off. It refuses a press that's later than that. | Any earlier press counts, and one from the wait is refused even if it's heard after the next picture. The page goes by that clock for keys, fingers and the mouse, and through a pause. What a wait does to holds. |
 | Either player can pause | Nothing. | At 390 by 800, a tap on Pause or Sound works just once, in every order that it can overlap another finger, going out and on the title card. |
 | A race isn't left zoomed in | Nothing. | At 390 by 800, as a phone and as a computer, a pinch zooms no scene of a race. The titles, a pause and the result can be zoomed, and the race that follows each gets the whole screen back. |
+| The picture outlasts a graphics reset | Nothing. | Two frames after Chromium's GPU has crashed and come back, every pixel is as it was, in a race, a pause and the titles. So it is on all three nights if only some canvases are wiped. The race waits while its canvas is lost. |
 | The first boat home wins | The race ends in the first 0.01 s that leaves a boat on or over the line. A winner is then ahead of the other boat, and a dead heat is exactly level. Nothing changes the race after that. | The result's figures. |
 | The turn is seeded | It comes 14 to 22 s after the drum. The reel alone settles when, and no pressing can move it. | The moment on each of the 9,999 reels stays the same from one version to the next. On two of them, the page shows the card to within 5 ms. |
 | The turn shows in the water first | The current is slackening at least 4 s before the title card, has lost half its speed before the crowd rises, and never picks up again. Things drift with that current and nothing else. An upright phone's close-up is sized at a quarter of its width or more. | On reel 9, the hyacinths slow, the ripples fade and the reflection clears before the crowd rises. That's at 1280 by 720 with nobody rowing. At top speed, the close-up, ripples and reflections are checked there and at 390 by 800. On five upright phones, the close-up has that size and is clear of the rings, boats, captions and controls. |

@@ -2,6 +2,7 @@
 import browser
 import ./game
 import ./picture/film { Film }
+import ./picture/ink { is_lost, is_wiped }
 import ./picture/screen { Screen }
 import ./picture/wear
 
@@ -31,7 +32,9 @@ fn project(canvas: HTMLCanvasElement) {
   backdrop = document.element("canvas#backdrop").get_context("2d") else return
   loop {
     time = await Window.next_frame()
-    if not Frames.is_shown(time) { continue }
+
+    // A lost canvas shows no picture, so the race waits for it as it does for a stall.
+    if not Frames.is_shown(time) or is_lost(pen) { continue }
     game.show_picture(time)
     Film { pen, backdrop, night: game.night }.draw(Screen.measure(), game.screening, splice())
   }
@@ -42,9 +45,10 @@ fn wear_out(canvas: HTMLCanvasElement) {
   var shown: (Int, Screen)? = none
   loop {
     seconds = await Window.next_frame() / 1000.0
+    if is_lost(pen) { continue }
     frame = if wants_calm() { 0 } else { (seconds * wear.frames_a_second).to_int_clamped() }
     screen = Screen.measure()
-    if shown != (frame, screen) { wear.draw(pen, screen, frame, splice()) }
+    if shown != (frame, screen) or is_wiped(pen) { wear.draw(pen, screen, frame, splice()) }
     shown = (frame, screen)
   }
 }

@@ -26,6 +26,16 @@ pub fn ease(part: F64) -> F64 {
   within * within * (3.0 - 2.0 * within)
 }
 
+// Whether the browser has taken this pen's canvas away for a while, as when it resets its graphics.
+// Some browsers can't be asked.
+pub fn is_lost(pen: Pen) -> Bool {
+  pen.is_context_lost() catch _ { false }
+}
+
+// Whether what this pen painted is gone. Losing a canvas wipes it and resets its pen, and every pen
+// here is given round ends before it paints.
+pub fn is_wiped(pen: Pen) -> Bool { pen.line_cap != :round }
+
 // Draws with the origin at this point, and then puts the pen back as it was.
 pub fn at(pen: Pen, x: F64, y: F64, draw: fn()) {
   pen.save()

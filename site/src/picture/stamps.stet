@@ -1,12 +1,12 @@
 // Scenery has thousands of shapes, which are slow to paint. So each piece is painted once on a
-// canvas of its own, and that's copied from then on.
+// canvas of its own, and that's copied until the browser wipes it.
 import browser
-import ./ink { Pen }
+import ./ink { Pen, is_wiped }
 
 // How far a piece reaches from its origin: to either side, upward and downward.
 pub data Extent { side: F64, up: F64, down: F64 }
 
-var stamps = Map<Text, HTMLCanvasElement>()
+var stamps = Map<Text, Pen>()
 var detail = 1.0
 
 // The stamps are painted again if the picture's pixels change in size.
@@ -18,21 +18,22 @@ pub fn set_detail(pixels_per_unit: F64) {
 
 // Puts a piece's origin at this point. Its name has to tell apart all that `paint` might draw.
 pub fn stamp(pen: Pen, name: Str, x: F64, y: F64, extent: Extent, paint: fn(Pen)) {
-  if not @stamps.has(name) { @stamps[name] = cut(extent, paint) }
-  canvas = @stamps.get(name) else panic("the stamp was just cut")
+  is_ready = @stamps.get(name) is some(plate) and not is_wiped(plate)
+  if not is_ready { @stamps[name] = cut(extent, paint) else return }
+  canvas = @stamps.get(name)?.canvas else panic("the stamp was just cut")
   (width, height) = (F64(canvas.width) / @detail, F64(canvas.height) / @detail)
   pen.draw_image(canvas, x - extent.side, y - extent.up, width, height)
 }
 
-fn cut(extent: Extent, paint: fn(Pen)) -> HTMLCanvasElement {
+fn cut(extent: Extent, paint: fn(Pen)) -> Pen? {
   canvas = document.create_element("canvas")
   canvas.width = (2.0 * extent.side * @detail).ceil().to_int_clamped(1, 8192)
   canvas.height = ((extent.up + extent.down) * @detail).ceil().to_int_clamped(1, 8192)
-  pen = canvas.get_context("2d") else return canvas
+  pen = try canvas.get_context("2d")
   pen.scale(@detail, @detail)
   pen.translate(extent.side, extent.up)
   pen.line_cap = :round
   pen.line_join = :round
   paint(pen)
-  canvas
+  pen
 }
