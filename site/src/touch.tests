@@ -67,6 +67,13 @@ fn tap(tab: BrowserTab, tool: Str, other: Overlap) {
   for finger in if other.lifts_first { [2, 1] } else { [1, 2] } { tab.finger_up(finger: finger) }
 }
 
+// The page would drop a tap within half a second of the last pause's, as half of a double tap.
+fn carry_on(tab: BrowserTab) {
+  wait(600ms)
+  tab.tap("Carry on")
+  expect not tab.is_visible("Carry on")
+}
+
 test "a tap on Pause or Sound works just once, however another finger overlaps it" {
   set_time_limit(10m)
 
@@ -80,10 +87,7 @@ test "a tap on Pause or Sound works just once, however another finger overlaps i
     tap(tab, "Sound", other)
     expect tab.attribute("Sound", "aria-pressed") != was_on
     tap(tab, "Pause", other)
-    expect tab.is_visible("Carry on")
-
-    // Chromium would take a tap that came this soon after a slide as stopping a fling.
-    tab.click("Carry on")
+    carry_on(tab)
   }
 }
 
@@ -94,7 +98,7 @@ test "Pause and Sound can be tapped together, and neither rows" {
     tab.finger_down("Pause", 20.0, 20.0, finger: 1)
     tab.finger_down("Sound", 20.0, 20.0, finger: 2)
     for finger in lifts { tab.finger_up(finger: finger) }
-    tab.tap("Carry on")
+    carry_on(tab)
     expect tab.attribute("Sound", "aria-pressed") == is_on and tab.count(css(".call")) == 0
   }
 }
