@@ -37,7 +37,7 @@ export async function withTab({ width, height, isPhone = false, flags = [], setU
     await tab.send("Page.navigate", { url: `http://127.0.0.1:${server.address().port}/?reel=9` })
     await tab.until(() => document.querySelector(".opening") !== null)
     await tab.wait(250)
-    await play(tab)
+    await Promise.race([play(tab), closed.then(() => { throw new Error("Chromium quit") })])
   } finally {
     chromium.kill()
     await closed
