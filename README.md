@@ -5,7 +5,7 @@ A silent picture for two players, with one key each. Two longboats row away from
     stet run            # serves the page, and prints its address
     stet release        # writes it to site/dist
 
-It needs Node 22.15 or later, and its page tests need Chromium. Stet's pages are experimental, and this one has only been tried in Chromium.
+It needs Node 22.15 or later, and its page tests need Chromium.
 
 ## How to play
 
@@ -21,7 +21,7 @@ A press, or letting go, is judged by when it was made, or by the latest frame if
 
 **On a touch screen,** a tap on Pause or Sound works once, as its finger lifts, whatever other fingers are doing. It never rows, and a finger that overlaps it works neither of the pause's buttons.
 
-**The titles, a pause and the result can be zoomed,** for reading, but no touch zooms a race in, from its first countdown until its result. A race that begins or carries on zoomed in zooms out by itself on a phone. A computer's browser won't do that, so there a pinch inward undoes it. That one pinch is the browser's once it has begun, so fingers that turn and spread again without lifting do zoom back in.
+**The titles, a pause and the result can be zoomed,** for reading, but no touch zooms a race in, from its first countdown until its result. A race that begins or carries on zoomed in zooms out by itself on a phone. A computer's browser won't do that, so there a pinch inward undoes it.
 
 **If the browser stalls,** the race runs at most 0.3 s past the last picture, whatever is pressed, and then waits for the next. A press in the first 0.3 s counts as usual. One during the wait does nothing: it's no stroke, clash, strike or splash, and it neither begins a hold nor cancels one. Letting go still ends a hold. A stall can still spoil an even beat, since it drops strokes and shortens the gap that it falls in.
 
@@ -112,12 +112,23 @@ The proofs cover the rules in site/src/rules, and the sums that place a ring in 
 | The festival goes to the most lanterns, and then races | Its winner is always the one that three nights would give, and the third night is skipped exactly when it couldn't change that. Its reels are consecutive. Its outcome is given just once, as its last race is scored. | The titles' tallies, across reloads and two tabs, and which festivals count. |
 | The nights differ, and read alike | Nothing. | Each has its own sky, and only the second has floats. At 1280 by 720, rings stand out and the crowd is seen to rise on all three. The tests of the lanes' hyacinths, ripples and reflections are run on all three. |
 
-The reminder's contrast on each night was only judged from pictures. It can overlap its neighbors in a window that's under 256 pixels high, or under 320 wide and no more than about 400 high.
+The reminder's contrast on each night was only judged from pictures.
 
 Nothing checks how the drums, the bell and the gong sound. The bell goes by the pennant alone, so it's the same for any call. The balance was tuned on computer crews, and not on people.
 
     stet prove --thorough
     stet test --thorough --scripts
+
+## Known limits
+
+- "Back to the titles" ends a festival at one tap, without asking.
+- "Carry on" resumes at once, and on a phone the pause hides the upper lane's rings.
+- Following the hoop always a little early drifts into rushed strokes, since the hoop repeats your last gap.
+- Captions can overlap in very small windows. The reminder can do so in one that's under 256 pixels high, or under 320 wide and no more than about 400 high.
+- Cards lose their backgrounds in a high-contrast theme.
+- On a computer, an inward pinch that spreads again without lifting zooms a race back in, since that pinch is the browser's once it has begun.
+- A press that the browser delivers two stalls late counts, even if it was made while the race waited.
+- No real phone, or browser other than Chromium, has been tried. Stet's pages are experimental.
 
 ## The code
 
