@@ -1,8 +1,8 @@
 // These call the turn on the page. On reel 9, the title card shows from 14.02 s to 16.02 s.
 import test_tabs { BrowserTab, becomes_true, css, wait }
 import ./playing {
-  SlowFrames, begin_race, boat_x, hold, lower_waterline, open_phone, open_titles, tone_at,
-  upper_waterline,
+  SlowFrames, begin_race, boat_x, full_size, hold, lower_waterline, open_titles, tone_at,
+  touch_screen, upper_waterline,
 }
 import ./projector { Frames }
 import ./rules/crew { Crew }
@@ -108,8 +108,8 @@ test "at four frames a second, a hold is judged by when it ended, whatever the r
   is_touch = each(true, false)
   (from, ahead) = each((10_200ms, "3.3"), (10_100ms, "3.4"), (10_000ms, "3.5"))
   (rest, is_call) = each((250ms, true), (150ms, false))
-  tab = open_phone(240, 400)
-  wait(13s)
+  tab = begin_race(device: touch_screen(240, 400))
+  wait(10s)
   tab.set_frame_rate(20)
   wait(from - 10s)
   if is_touch { tab.finger_down(css(".pads"), 50.0, 250.0, finger: 1) } else { tab.key_down("a") }
@@ -184,7 +184,7 @@ fn cloth(tab: BrowserTab, waterline: F64) -> List<(Int, Int)> {
 
 test "a pennant climbs on the holder's boat and flies at the call, when the rival's drops" {
   set_time_limit(3m)
-  tab = begin_race(is_full_size: true)
+  tab = begin_race(device: full_size)
   wait(6s)
   tab.key_down("l")
   wait(120ms)

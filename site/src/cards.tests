@@ -1,5 +1,5 @@
 import test_tabs { BrowserTab, becomes_true, css, role, wait }
-import ./playing { begin_race, is_on_card, open_phone, open_titles, row }
+import ./playing { begin_festival, begin_race, is_on_card, open_titles, row, touch_screen }
 
 with test_tabs
 
@@ -58,8 +58,7 @@ fn play(tab: BrowserTab, presses: [(Int, Text)]) {
 
 test "the result counts each crew's snags, marks them on its strip, and has a key to every mark" {
   set_time_limit(3m)
-  tab = open_phone(360, 640)
-  wait(3s)
+  tab = begin_race(device: touch_screen(360, 640))
 
   // The Naga leaves two whole rings and four broken ones. The Hamsa snags two of those, strikes the
   // third cleanly and lets the rest go by. Of the Hamsa's three rings, the Naga snags the broken
@@ -162,7 +161,7 @@ test "an address with a reel that doesn't exist still starts a race" {
 
 test "the opening titles explain lanterns and calling, and fit a phone with every tally showing" {
   set_time_limit(3m)
-  tab = open_phone(360, 640)
+  tab = begin_festival(device: touch_screen(360, 640))
   tally = `{"won":12,"lost":34}`
   tab.store(
     :local,

@@ -1,5 +1,5 @@
 import test_tabs { BrowserTab, css, wait }
-import ./playing { SlowFrames, begin_race, open_phone, open_titles, row }
+import ./playing { SlowFrames, begin_festival, begin_race, open_titles, row, touch_screen }
 import ./projector { Frames }
 
 with test_tabs
@@ -42,7 +42,7 @@ test "at four frames a second, ten presses 0.6 s apart are all even, by either p
     with Frames = SlowFrames {} {
   set_time_limit(3m)
   is_touch = each(true, false)
-  tab = open_phone(390, 800)
+  tab = begin_festival(device: touch_screen(390, 800))
   tab.set_frame_rate(20)
   wait(3s)
   var between_frames = 0

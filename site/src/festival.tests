@@ -1,14 +1,8 @@
 // These play whole festivals on the page, from reel 9.
 import test_tabs { BrowserTab, becomes_true, css, wait }
-import ./playing { begin_race, is_on_card, open_titles, play_night, row }
+import ./playing { begin_festival, begin_race, is_on_card, play_night, row }
 
 with test_tabs
-
-fn begin_festival() -> BrowserTab {
-  tab = open_titles()
-  tab.click("Two players")
-  tab
-}
 
 // The result's heading and what's under it, each crew's lanterns, and the main button.
 fn headlines(tab: BrowserTab) -> List<Text> {

@@ -4,28 +4,26 @@ import test_tabs { BoundingBox, BrowserTab, css, wait }
 import ./picture/hyacinths { CloseUp }
 import ./picture/screen { Screen }
 import ./picture/shot { Shot }
-import ./playing { hold, open_phone, open_titles, row, tone_at }
+import ./playing {
+  Device, begin_festival, begin_race, hold, row, small_window, tone_at, touch_screen,
+}
 import ./rules/crew { Crew }
 import ./rules/screening { Screening }
 
 with test_tabs
 
-// A device's size and pixel ratio. Then, worked out by hand, how long a meter is there, and where
-// the strokes land in each lane.
-table Device | size: (Int, Int) | ratio: F64 | meter: F64 | boat_x: F64 | waterlines: (F64, F64) {
-  upright    | (360, 640)       | 3.0        | 14.05      | 166.8       | (262.1, 592.6)
-  sideways   | (740, 340)       | 2.0        | 15.11      | 399.6       | (134.4, 315.7)
-  unfolded   | (600, 620)       | 3.0        | 23.41      | 278.0       | (247.7, 575.3)
+// A phone. Then, worked out by hand, how long a meter is there, and where the strokes land in each
+// lane.
+table Model | device: Device                           | meter: F64 | boat_x: F64 | waterlines: (F64, F64) {
+  upright   | touch_screen(360, 640, pixel_ratio: 3.0) | 14.05      | 166.8       | (262.1, 592.6)
+  sideways  | touch_screen(740, 340, pixel_ratio: 2.0) | 15.11      | 399.6       | (134.4, 315.7)
+  unfolded  | touch_screen(600, 620, pixel_ratio: 3.0) | 23.41      | 278.0       | (247.7, 575.3)
 }
 
-data Phone { device: Device, tab: BrowserTab }
+data Phone { model: Model, tab: BrowserTab }
 
 // Returns as the first countdown of reel 9 ends.
-fn Phone.new(device: Device) -> Phone {
-  tab = open_phone(device.size.0, device.size.1, pixel_ratio: device.ratio)
-  wait(3s)
-  Phone { device, tab }
-}
+fn Phone.new(model: Model) -> Phone { Phone { model, tab: begin_race(device: model.device) } }
 
 fn Phone.tap(self, crew: Crew, then: Duration) {
   @tab.tap(css(".pad-{crew.name}"))
@@ -33,14 +31,14 @@ fn Phone.tap(self, crew: Crew, then: Duration) {
 }
 
 fn Phone.waterline(self, lane: Crew) -> F64 {
-  if lane == :naga { @device.waterlines.0 } else { @device.waterlines.1 }
+  if lane == :naga { @model.waterlines.0 } else { @model.waterlines.1 }
 }
 
 // Whether a ring's heart is painted this far to the left of the boat, to within 0.2 m, with no
 // caption or control over the ring.
 fn Phone.shows_ring(self, lane: Crew, meters: F64) -> Bool {
-  meter = @device.meter
-  (x, y) = (@device.boat_x - meters * meter, @waterline(lane))
+  meter = @model.meter
+  (x, y) = (@model.boat_x - meters * meter, @waterline(lane))
   is_bright = [-0.6, -0.25, 0.25, 0.6].map(off => tone_at(@tab, x + off * meter, y) > 200)
   ring = BoundingBox { x: x - 1.1 * meter, y: y - meter / 2.0, width: 2.2 * meter, height: meter }
   covers = @tab.bounding_boxes(css("p, button, .pad span, .title-card"))
@@ -54,16 +52,15 @@ fn Phone.rings_among(self, lane: Crew, places: [F64]) -> List<F64> {
 // Whether the plumb line hangs over the spot where strikes land in the upper lane, with open water
 // and then the Hamsa's white neck just behind it.
 fn Phone.shows_prow(self) -> Bool {
-  (x, y) = (@device.boat_x, @waterline(:naga) - 1.7 * @device.meter)
-  [0.0, 0.3, 0.78].map(off => tone_at(@tab, x + off * @device.meter, y) > 200)
-    == [true, false, true]
+  (x, y) = (@model.boat_x, @waterline(:naga) - 1.7 * @model.meter)
+  [0.0, 0.3, 0.78].map(off => tone_at(@tab, x + off * @model.meter, y) > 200) == [true, false, true]
 }
 
 fn Phone.call(self, lane: Crew) -> List<Text> { @tab.texts(css(".lane-{lane.name} .call")) }
 
 test "on a phone, rings lie where they were made, are seen coming, and are struck at the prow" {
   set_time_limit(5m)
-  phone = Phone(each(Device.upright, Device.sideways, Device.unfolded))
+  phone = Phone(each(Model.upright, Model.sideways, Model.unfolded))
 
   // The Hamsa strokes at 13.29 s, and the Naga at 13.54 s. Both then make 10 m a second.
   wait(13_290ms)
@@ -99,8 +96,8 @@ type Outline = smooth | jagged
 // heart. Straight below the heart, a smooth rim passes where a jagged one has the hollow of a
 // tooth.
 fn Phone.outline(self, lane: Crew, meters: F64) -> Outline? {
-  meter = @device.meter
-  (x, y) = (@device.boat_x - meters * meter, @waterline(lane))
+  meter = @model.meter
+  (x, y) = (@model.boat_x - meters * meter, @waterline(lane))
   is_bright = [(-1.2, 0.0), (-1.03, 0.0), (0.0, 0.44), (0.0, 0.72)].map(
     ((across, down)) => tone_at(@tab, x + across * meter, y + down * meter) > 170
   )
@@ -111,7 +108,7 @@ fn Phone.outline(self, lane: Crew, meters: F64) -> Outline? {
 
 test "on a phone, a broken ring is jagged from its first frame, and still is on the way home" {
   set_time_limit(5m)
-  phone = Phone(each(Device.upright, Device.sideways, Device.unfolded))
+  phone = Phone(each(Model.upright, Model.sideways, Model.unfolded))
 
   // The Naga's gaps are 0.5 and 0.7 s, and the Hamsa's are both 0.6 s. They end 10 ms before a
   // frame.
@@ -182,7 +179,7 @@ fn expect_large_close_ups(tab: BrowserTab) {
 
 test "on an upright phone, the close-up is a quarter of the width and covers nothing that matters" {
   set_time_limit(5m)
-  tab = open_phone(390, 800)
+  tab = begin_festival(device: touch_screen(390, 800))
 
   // Each look takes 1.25 s. They begin in the first countdown, going out, in the second countdown
   // and coming home.
@@ -228,9 +225,7 @@ fn expect_in_the_clear(tab: BrowserTab, captions: Str, count: Int) {
 test "in a cramped window, the nameplates, lanterns, night and calls are all in the clear" {
   set_time_limit(3m)
   is_touch = each(true, false)
-  tab = if is_touch { open_phone(320, 454) } else { open_titles() }
-  if not is_touch { tab.click("Two players") }
-  wait(3s)
+  tab = begin_race(device: if is_touch { touch_screen(320, 454) } else { small_window })
   row(tab, "a", List.filled(24, 500))
   tab.key_down("l")
   hold(tab, "a", 500)
@@ -306,9 +301,7 @@ const tightest: List<(Int, Int)> = [(560, 256), (360, 300)]
 test "the reminders are wholly on the screen, and cover nothing that matters" {
   set_time_limit(5m)
   is_touch = each(true, false)
-  tab = if is_touch { open_phone(320, 568) } else { open_titles() }
-  if not is_touch { tab.click("Two players") }
-  wait(3s)
+  tab = begin_race(device: if is_touch { touch_screen(320, 568) } else { small_window })
   for _ in 0..18 {
     tab.press("a")
     row(tab, "l", [600])
@@ -332,7 +325,7 @@ test "the reminders are wholly on the screen, and cover nothing that matters" {
 test "the reminder is smaller than the countdown's advice" {
   set_time_limit(3m)
   (width, height) = each((1280, 720), (320, 568), (740, 340))
-  tab = open_phone(width, height)
+  tab = begin_festival(device: touch_screen(width, height))
   advice = tab.bounding_boxes(css(".lane-naga .advice, .lane-naga kbd"))
   tab.resize(100, 100)
   wait(12s)

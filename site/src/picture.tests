@@ -1,7 +1,8 @@
 // These read pixels from the canvas, to check that the picture shows what happened.
 import test_tabs { BrowserTab, becomes_true, css, wait }
 import ./playing {
-  begin_night, begin_race, boat_x, has_ring, lower_waterline, row, tone_at, upper_waterline,
+  begin_night, begin_race, boat_x, full_size, has_ring, lower_waterline, row, tone_at,
+  upper_waterline,
 }
 import ./rules/festival { Night }
 
@@ -9,7 +10,7 @@ with test_tabs
 
 test "each stroke leaves a ring where it was made, in its own lane" {
   set_time_limit(3m)
-  tab = begin_race(is_full_size: true)
+  tab = begin_race(device: full_size)
   row(tab, "a", [500, 500, 500])
 
   // At 10 m a second, the strokes were made 5, 10 and 15 m back.
@@ -25,7 +26,7 @@ fn white_hulls(tab: BrowserTab) -> List<Bool> {
 
 test "at the splice the boats trade lanes, and the rings stay where they were" {
   set_time_limit(3m)
-  tab = begin_race(is_full_size: true)
+  tab = begin_race(device: full_size)
   wait(13s)
   row(tab, "a", [500, 500])
 
@@ -39,7 +40,7 @@ test "at the splice the boats trade lanes, and the rings stay where they were" {
 
 test "the chart has a dot for each ring, and each boat where it is" {
   set_time_limit(3m)
-  tab = begin_race(is_full_size: true)
+  tab = begin_race(device: full_size)
   row(tab, "l", [500, 500, 500])
 
   // The chart begins at x = 132, with 4 pixels to a meter, and the boats started 2 m out.
@@ -53,7 +54,7 @@ test "the chart has a dot for each ring, and each boat where it is" {
 
 test "the chart shows which rings are broken" {
   set_time_limit(3m)
-  tab = begin_race(is_full_size: true)
+  tab = begin_race(device: full_size)
   row(tab, "l", [500, 750, 750, 500])
 
   // Only a broken ring's mark reaches this far above the chart's line.
@@ -81,7 +82,7 @@ fn stirring(tab: BrowserTab) -> Int {
 
 test "the hyacinths have all but stopped before the river turns" {
   set_time_limit(3m)
-  tab = begin_race(is_full_size: true)
+  tab = begin_race(device: full_size)
   expect stirring(tab) >= 12
   wait(13_500ms)
   expect stirring(tab) <= 3
@@ -132,7 +133,7 @@ test "the crowd is still sitting when the water has slackened, and rises before 
 
 test "a ring that's drawn under the prow is struck cleanly, and goes out" {
   set_time_limit(3m)
-  tab = begin_race(is_full_size: true)
+  tab = begin_race(device: full_size)
   wait(12_730ms)
   row(tab, "a", [500, 790])
 

@@ -1,4 +1,5 @@
-// Helpers for the page tests. They play reel 9, on which the river turns after 14.02 s.
+// Helpers for the page tests. Unless they're told otherwise they play reel 9, on which the river
+// turns after 14.02 s.
 import test_tabs { BrowserTab, becomes_true, css, open_blank_tab, role, wait }
 import ./projector { Frames }
 import ./rules/festival { Night }
@@ -8,48 +9,52 @@ pub const boat_x = 691.0
 pub const upper_waterline = 284.0
 pub const lower_waterline = 668.0
 
+pub data Device { width: Int, height: Int, pixel_ratio: F64 = 1.0, is_touch: Bool = false }
+
 // At full size a unit of the picture is one pixel, but a small window is much quicker to paint.
-pub fn open_titles(is_full_size: Bool = false) -> BrowserTab {
+pub const full_size = Device { width: 1280, height: 720 }
+pub const small_window = Device { width: 410, height: 360 }
+
+pub fn touch_screen(width: Int, height: Int, pixel_ratio: F64 = 1.0) -> Device {
+  Device { width, height, pixel_ratio, is_touch: true }
+}
+
+pub fn open_titles(device: Device = small_window, reel: Int = 9) -> BrowserTab {
   tab = open_blank_tab()
-  if is_full_size { tab.resize(1280, 720) } else { tab.resize(410, 360) }
+  if device.is_touch { tab.add_touch_screen() }
+  tab.resize(device.width, device.height, pixel_ratio: device.pixel_ratio)
   tab.set_frame_rate(4)
-  tab.visit("/?reel=9")
+  tab.visit("/?reel={reel}")
   tab
 }
 
-// Begins a race for two on a touch screen, and returns as its first countdown starts.
-pub fn open_phone(width: Int, height: Int, pixel_ratio: F64 = 1.0) -> BrowserTab {
-  tab = open_blank_tab()
-  tab.add_touch_screen()
-  tab.resize(width, height, pixel_ratio: pixel_ratio)
-  tab.set_frame_rate(4)
-  tab.visit("/?reel=9")
-  tab.tap("Two players")
+// Begins a festival for two, and returns as its first countdown starts.
+pub fn begin_festival(device: Device = small_window, reel: Int = 9) -> BrowserTab {
+  tab = open_titles(device: device, reel: reel)
+  if device.is_touch { tab.tap("Two players") } else { tab.click("Two players") }
   tab
 }
 
-// Returns as the first countdown ends.
-pub fn begin_race(is_full_size: Bool = false) -> BrowserTab {
-  tab = open_titles(is_full_size: is_full_size)
-  tab.click("Two players")
+// This goes on to the drum, which ends that countdown.
+pub fn begin_race(device: Device = small_window, reel: Int = 9) -> BrowserTab {
+  tab = begin_festival(device: device, reel: reel)
   wait(3s)
   tab
 }
 
-// This plays any earlier nights in a tiny window, so that this one falls on reel 9. It returns as
-// its first countdown ends, at 1280 by 720 or on a phone that's 390 by 800.
-pub fn begin_night(night: Night, is_phone: Bool = false) -> BrowserTab {
-  tab = open_blank_tab()
-  if is_phone { tab.add_touch_screen() }
-  tab.resize(100, 100)
-  tab.set_frame_rate(4)
-  tab.visit("/?reel={10 - night.number}")
+// This plays any earlier nights in a tiny window, so that this one falls on reel 9. It returns at
+// the drum.
+pub fn begin_night(night: Night, device: Device = full_size) -> BrowserTab {
+  tab = open_titles(
+    device: Device { width: 100, height: 100, is_touch: device.is_touch },
+    reel: 10 - night.number,
+  )
   for _ in 1..night.number {
     tab.press("enter")
     wait(37s)
   }
 
-  if is_phone { tab.resize(390, 800, pixel_ratio: 2.0) } else { tab.resize(1280, 720) }
+  tab.resize(device.width, device.height, pixel_ratio: device.pixel_ratio)
   wait(250ms)
   tab.press("enter")
   wait(3s)

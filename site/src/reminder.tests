@@ -1,6 +1,8 @@
 // These read the reminder of how to call. Reel 9 turns at 14.02 s, and reel 10 at 21.64 s.
 import test_tabs { BrowserTab, becomes_true, css, role, wait }
-import ./playing { SlowFrames, begin_night, begin_race, hold, open_phone, open_titles }
+import ./playing {
+  SlowFrames, begin_night, begin_race, hold, open_titles, small_window, touch_screen,
+}
 import ./projector { Frames }
 import ./rules/crew { Crew }
 
@@ -47,10 +49,8 @@ test "the reminder says to wait for the water, in the same words before and afte
   set_time_limit(5m)
   (reel, slowed_at) = each((10, 21s), (9, 13s))
   is_touch = each(true, false)
-  tab = if is_touch { open_phone(100, 100) } else { open_titles() }
-  tab.visit("/?reel={reel}")
-  tab.press("enter")
-  wait(3s + 7900ms)
+  tab = begin_race(device: if is_touch { touch_screen(100, 100) } else { small_window }, reel: reel)
+  wait(7900ms)
   if is_touch { tab.resize(390, 800) } else { tab.resize(1280, 720) }
   expect reminders(tab) == []
   wait(110ms)
@@ -137,8 +137,7 @@ test "the reminders are there on the third night too" {
 test "at four frames a second, the reminder is up before the first hold that can win on any reel"
     with Frames = SlowFrames {} {
   set_time_limit(3m)
-  tab = open_titles()
-  tab.visit("/?reel=333")
+  tab = open_titles(reel: 333)
 
   // The page's clock only starts with its first frame.
   wait(250ms)

@@ -1,16 +1,10 @@
 // These tap Pause and Sound on a touch screen of 390 by 800, while other fingers are down.
 import test_tabs { BrowserTab, css, wait }
-import ./playing { open_phone }
+import ./playing { begin_race, touch_screen }
 
 with test_tabs
 
-// Returns as the first countdown ends.
-fn begin_race() -> BrowserTab {
-  tab = open_phone(100, 100)
-  wait(3s)
-  tab.resize(390, 800)
-  tab
-}
+const upright = touch_screen(390, 800)
 
 // The rowing finger lands on the Naga's side, or else just where "Back to the titles" will be.
 fn tap_while_rowing(tab: BrowserTab, tool: Str, is_rower_first: Bool) {
@@ -29,7 +23,7 @@ fn tap_while_rowing(tab: BrowserTab, tool: Str, is_rower_first: Bool) {
 
 test "Pause works while the other player is tapping, whichever finger lands first" {
   set_time_limit(3m)
-  tab = begin_race()
+  tab = begin_race(device: upright)
   tap_while_rowing(tab, "Pause", each(true, false))
   before = tab.screen()
   wait(1s)
@@ -39,7 +33,7 @@ test "Pause works while the other player is tapping, whichever finger lands firs
 test "Sound works while the other player is tapping, whichever finger lands first" {
   set_time_limit(3m)
   is_rower_first = each(true, false)
-  tab = begin_race()
+  tab = begin_race(device: upright)
   for is_on in ["false", "true"] {
     tap_while_rowing(tab, "Sound", is_rower_first)
     expect tab.attribute("Sound", "aria-pressed") == is_on
@@ -79,8 +73,8 @@ test "a tap on Pause or Sound works just once, however another finger overlaps i
 
   // These are going out, and on the title card.
   at = each(0s, 14_500ms)
-  tab = open_phone(100, 100)
-  wait(3s + at)
+  tab = begin_race(device: touch_screen(100, 100))
+  wait(at)
   tab.resize(390, 800)
   for other in every_overlap() {
     was_on = tab.attribute("Sound", "aria-pressed")
@@ -93,7 +87,7 @@ test "a tap on Pause or Sound works just once, however another finger overlaps i
 
 test "Pause and Sound can be tapped together, and neither rows" {
   set_time_limit(3m)
-  tab = begin_race()
+  tab = begin_race(device: upright)
   for (lifts, is_on) in [([1, 2], "false"), ([2, 1], "true")] {
     tab.finger_down("Pause", 20.0, 20.0, finger: 1)
     tab.finger_down("Sound", 20.0, 20.0, finger: 2)
@@ -105,7 +99,7 @@ test "Pause and Sound can be tapped together, and neither rows" {
 
 test "a lone tap works just once too, and one that slides off or is interrupted does nothing" {
   set_time_limit(3m)
-  tab = begin_race()
+  tab = begin_race(device: upright)
   tab.tap("Sound")
   for tool in ["Pause", "Sound"] {
     tab.finger_down(tool, 20.0, 20.0)

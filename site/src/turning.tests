@@ -2,10 +2,12 @@
 // current slackens from 9.02 s, and the crowd sits until 12.02 s. Where nobody rows, the
 // lanes' cameras drift with the current too.
 import test_tabs { BrowserTab, css, wait }
-import ./playing { begin_night, begin_race, open_phone, open_titles, row, tone_at }
+import ./playing { begin_night, begin_race, full_size, row, tone_at, touch_screen }
 import ./rules/festival { Night }
 
 with test_tabs
+
+const upright = touch_screen(390, 800, pixel_ratio: 2.0)
 
 // The first x from this one on where the picture is brighter than a tone.
 fn next_bright(tab: BrowserTab, from: Int, y: F64, tone: Int) -> Int {
@@ -49,7 +51,7 @@ fn flower_in_close_up(tab: BrowserTab) -> Int { next_bright(tab, 1126, 352.0, 21
 
 test "the hyacinths in the close-up slow in the same way" {
   set_time_limit(3m)
-  tab = begin_race(is_full_size: true)
+  tab = begin_race(device: full_size)
   wait(8s)
   var travel = List<Int>()
   for _ in 0..6 {
@@ -66,10 +68,7 @@ test "the hyacinths in the close-up slow in the same way" {
 test "the close-up gives the same warning at top speed, on the shortest reel and the longest" {
   set_time_limit(5m)
   (reel, turns_after) = each((333, 14), (1330, 22))
-  tab = open_titles(is_full_size: true)
-  tab.visit("/?reel={reel}")
-  tab.click("Two players")
-  wait(3s)
+  tab = begin_race(device: full_size, reel: reel)
   var travel = List<Int>()
   for second in 0..turns_after {
     before = flower_in_close_up(tab)
@@ -97,8 +96,7 @@ fn flower_on_phone(tab: BrowserTab) -> Int {
 
 test "an upright phone's large close-up gives the same warning at top speed" {
   set_time_limit(3m)
-  tab = open_phone(390, 800, pixel_ratio: 2.0)
-  wait(3s)
+  tab = begin_race(device: upright)
   var travel = List<Int>()
   for second in 0..14 {
     before = flower_on_phone(tab)
@@ -202,7 +200,8 @@ fn Water.ripples(self, tab: BrowserTab) -> Int {
 test "while both crews row, both lanes are calming before the crowd rises, and glassy by the turn" {
   set_time_limit(15m)
   is_phone = each(false, true)
-  tab = begin_night(each(Night.dusk, Night.floats, Night.moon), is_phone: is_phone)
+  night = each(Night.dusk, Night.floats, Night.moon)
+  tab = begin_night(night, device: if is_phone { upright } else { full_size })
   lanes = if is_phone {
     [449.4, 1314.4].map(shore => Water { unit: 390.0 / 820.0, shore, height: 367.7 })
   } else {
