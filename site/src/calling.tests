@@ -157,22 +157,6 @@ test "a hold ends with its own finger, key or button, wherever and however that'
   expect next_verdict(tab) == naga_is_right
 }
 
-test "letting go doesn't hurry a race that's waiting for a stalled browser"
-    with Frames = SlowFrames { gap: 1e9 } {
-  set_time_limit(3m)
-  held_ms = each(0, 250)
-  tab = begin_race()
-  for _ in 0..20 {
-    hold(tab, "a", held_ms)
-    wait(Duration.from_ms(500 - held_ms))
-  }
-
-  // With no frames, the race only runs for the first 0.3 s of its countdown.
-  tab.press("a")
-  expect tab.texts(css(".countdown")) == ["3"]
-  expect tab.texts(css(".nameplate")) == ["Black Naga 2 m out", "White Hamsa 2 m out"]
-}
-
 // The heights above the waterline at which a lane's mast has white cloth, near it and far from it.
 fn cloth(tab: BrowserTab, waterline: F64) -> List<(Int, Int)> {
   [(10, 50), (10, 85), (10, 124), (55, 124)].filter(((back, up)) => {

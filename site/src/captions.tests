@@ -1,10 +1,7 @@
 import test_tabs { BrowserTab, css, role, wait }
-import ./playing { begin_race, row }
-import ./rules/crew { Crew }
+import ./playing { begin_race, distances, feedback, row }
 
 with test_tabs
-
-fn calls(tab: BrowserTab, lane: Crew) -> List<Text> { tab.texts(css(".lane-{lane.name} .call")) }
 
 test "going out, every press is answered with a word" {
   set_time_limit(3m)
@@ -16,11 +13,11 @@ test "going out, every press is answered with a word" {
   ] {
     wait(Duration.from_ms(gap))
     tab.press("a")
-    expect calls(tab, :naga) == [word]
+    expect feedback(tab, :naga) == [word]
   }
 
   wait(1s)
-  expect calls(tab, :naga).is_empty()
+  expect feedback(tab, :naga).is_empty()
 }
 
 test "the distances are traded at the splice, and every ring on the way home gets a word" {
@@ -30,20 +27,19 @@ test "the distances are traded at the splice, and every ring on the way home get
 
   // The Naga has had 14 s at 10 m a second. The Hamsa has drifted at 2 m a second for 9 s, and at
   // about half that for 5 s. Both started 2 m out.
-  expect tab.texts(css(".nameplate")) == ["Black Naga 142 m out", "White Hamsa 25 m out"]
+  expect distances(tab) == ["Black Naga 142 m out", "White Hamsa 25 m out"]
 
   // One last stroke adds 0.2 m, and both run on for 10 m.
   row(tab, "l", [4500])
-  expect tab.texts(css(".nameplate"))
-    == ["White Hamsa 153 m from home", "Black Naga 36 m from home"]
+  expect distances(tab) == ["White Hamsa 153 m from home", "Black Naga 36 m from home"]
   expect tab.texts(css(".advice kbd")) == ["L", "A"] and tab.texts(role(:timer)) == ["2"]
 
   // The trip home begins at 20.02 s. The Naga's one ring is 10.2 m off, and the Hamsa's first 15.2.
   wait(3040ms)
-  expect calls(tab, :hamsa) == ["Missed"]
+  expect feedback(tab, :hamsa) == ["Missed"]
   for (word, gap) in [("Clean!", 420), ("Early", 710), ("Late", 100), ("Splash!", 2000)] {
     tab.press("l")
-    expect calls(tab, :naga) == [word]
+    expect feedback(tab, :naga) == [word]
     wait(Duration.from_ms(gap))
   }
 }
@@ -57,9 +53,9 @@ test "a ring that's missed after a splash gets its word too" {
   wait(14s)
   row(tab, "l", [6900])
   row(tab, "a", [100])
-  expect calls(tab, :hamsa) == ["Splash!"]
+  expect feedback(tab, :hamsa) == ["Splash!"]
   wait(1s)
-  expect calls(tab, :hamsa) == ["Missed"]
+  expect feedback(tab, :hamsa) == ["Missed"]
 }
 
 test "a broken ring's rim is answered with its own word, early or late" {
@@ -72,7 +68,7 @@ test "a broken ring's rim is answered with its own word, early or late" {
   row(tab, "a", [500, 700, 500, 800, 6960])
   for (word, gap) in [("Snagged!", 1180), ("Snagged!", 670), ("Clean!", 620), ("Early", 0)] {
     tab.press("l")
-    expect calls(tab, :naga) == [word]
+    expect feedback(tab, :naga) == [word]
     wait(Duration.from_ms(gap))
   }
 }

@@ -1,5 +1,7 @@
 import test_tabs { BrowserTab, becomes_true, css, role, wait }
-import ./playing { begin_festival, begin_race, is_on_card, open_titles, row, touch_screen }
+import ./playing {
+  begin_festival, begin_race, distances, is_on_card, open_titles, row, touch_screen,
+}
 
 with test_tabs
 
@@ -26,7 +28,7 @@ test "a whole race is announced, scored and followed by another" {
   // The Naga reaches the first ring at 21.54 s, strikes the second early and ignores the third.
   wait(7290ms)
   row(tab, "a", [420, 5000])
-  at_the_line = tab.texts(css(".nameplate"))
+  at_the_line = distances(tab)
   wait(2s)
   expect tab.texts(css("h2")) == ["The Black Naga wins"]
   expect tab.texts(css(".record")) == [
@@ -42,7 +44,7 @@ test "a whole race is announced, scored and followed by another" {
   row(tab, "l", [250])
   expect tab.is_visible("End of reel 9")
   tab.press("enter")
-  expect tab.texts(css(".nameplate")) == ["Black Naga 2 m out", "White Hamsa 2 m out"]
+  expect distances(tab) == ["Black Naga 2 m out", "White Hamsa 2 m out"]
   expect tab.texts(role(:timer)) == ["3"]
 }
 
@@ -127,7 +129,7 @@ test "against the computer, the Hamsa rows by itself and only the player is give
   tab.click("The Champion")
   expect tab.texts(css(".advice kbd")) == ["A"]
   wait(4250ms)
-  expect tab.texts(css(".nameplate")) == ["Black Naga 5 m out", "White Hamsa 15 m out"]
+  expect distances(tab) == ["Black Naga 5 m out", "White Hamsa 15 m out"]
 }
 
 test "a reel's title card comes at its own moment, whoever is rowing" {

@@ -1,10 +1,10 @@
 import test_tabs { BrowserTab, css, wait }
-import ./playing { SlowFrames, begin_festival, begin_race, open_titles, row, touch_screen }
+import ./playing {
+  SlowFrames, begin_festival, begin_race, distances, feedback, open_titles, row, touch_screen,
+}
 import ./projector { Frames }
 
 with test_tabs
-
-fn distances(tab: BrowserTab) -> List<Text> { tab.texts(css(".nameplate")) }
 
 test "a key is known by its letter or by its place" {
   expect crew_for(KeyEvent { key: "A", code: "KeyQ" }) == :naga
@@ -50,7 +50,7 @@ test "at four frames a second, ten presses 0.6 s apart are all even, by either p
     for crew in Crew.all {
       before = distances(tab)
       if is_touch { tab.tap(css(".pad-{crew.name}")) } else { tab.press(crew.key.lower_ascii()) }
-      expect tab.texts(css(".lane-{crew.name} .call")) == ["Even"]
+      expect feedback(tab, crew) == ["Even"]
       if distances(tab) != before { between_frames += 1 }
       wait(300ms)
     }

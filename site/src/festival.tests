@@ -1,6 +1,6 @@
 // These play whole festivals on the page, from reel 9.
 import test_tabs { BrowserTab, becomes_true, css, wait }
-import ./playing { begin_festival, begin_race, is_on_card, play_night, row }
+import ./playing { begin_festival, begin_race, is_on_card, play_night, row_both }
 
 with test_tabs
 
@@ -43,11 +43,7 @@ test "a right call and a dead heat make it 2 lanterns to 1" {
 
   // The lanterns have changed lanes with their crews.
   expect standing(tab) == ["0 lanterns", "Night 1", "1 lantern"]
-  for _ in 0..24 {
-    tab.press("a")
-    row(tab, "l", [600])
-  }
-
+  row_both(tab, List.filled(24, 600))
   wait(2s)
   expect headlines(tab)
     == ["Night 1 · End of reel 9", "A dead heat", "2 lanterns", "1 lantern", "Next night"]

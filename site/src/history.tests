@@ -1,5 +1,5 @@
 import test_tabs { BrowserTab, becomes_true, css, wait }
-import ./playing { open_titles, play_night }
+import ./playing { open_titles, play_night, wait_for_result }
 
 with test_tabs
 
@@ -17,10 +17,6 @@ fn tallies(tab: BrowserTab) -> List<List<Text>> {
   Skipper.all.map(skipper => tab.texts(css(".skipper #tally-{skipper.name}")))
 }
 
-fn sit_out(tab: BrowserTab) {
-  expect becomes_true(40s, () => tab.is_visible("Back to the titles"))
-}
-
 const one_lost: List<List<Text>> = [[], [], ["0 won, 1 lost"]]
 
 test "a festival that's lost is counted once and kept, and one that's left isn't counted" {
@@ -32,15 +28,15 @@ test "a festival that's lost is counted once and kept, and one that's left isn't
   tab.reload()
   expect tallies(tab) == [[], [], []]
   tab.click("The Champion")
-  sit_out(tab)
+  wait_for_result(tab)
   tab.click("Next night")
-  sit_out(tab)
+  wait_for_result(tab)
   expect tab.texts(css("[role=alert] > *"))
     == ["The White Hamsa wins the festival", "by 6 lanterns to 0"]
 
   // The next is against the Champion too, and is left in its second night.
   tab.click("Another festival")
-  sit_out(tab)
+  wait_for_result(tab)
   expect tab.texts(css(".record h3 span")) == ["0 lanterns", "3 lanterns"]
   tab.click("Next night")
   wait(5s)
@@ -55,7 +51,7 @@ test "two tabs that finish together each count, without waiting for the result's
   set_time_limit(5m)
   tabs = [open_titles(), open_titles()]
   for tab in tabs { tab.click("The Champion") }
-  sit_out(tabs[0])
+  wait_for_result(tabs[0])
   wait(250ms)
   for tab in tabs { tab.click("Next night") }
   expect becomes_true(40s, () => tabs.all(tab => tab.texts(css(".lanterns")).has("6 lanterns")))
@@ -87,9 +83,9 @@ test "the game goes on if its history can't be read or saved" {
   expect tallies(tab) == [[], [], []]
   tab.set_storage_full(true)
   tab.click("The Champion")
-  sit_out(tab)
+  wait_for_result(tab)
   tab.click("Next night")
-  sit_out(tab)
+  wait_for_result(tab)
   expect tab.is_visible("Your changes couldn't be saved on this device.")
   tab.click("Dismiss")
   tab.click("Another festival")

@@ -5,7 +5,8 @@ import ./picture/hyacinths { CloseUp }
 import ./picture/screen { Screen }
 import ./picture/shot { Shot }
 import ./playing {
-  Device, begin_festival, begin_race, hold, row, small_window, tone_at, touch_screen,
+  Device, begin_festival, begin_race, boat_x, feedback, hold, row, row_both, small_window, tone_at,
+  touch_screen,
 }
 import ./rules/crew { Crew }
 import ./rules/screening { Screening }
@@ -56,8 +57,6 @@ fn Phone.shows_prow(self) -> Bool {
   [0.0, 0.3, 0.78].map(off => tone_at(@tab, x + off * @model.meter, y) > 200) == [true, false, true]
 }
 
-fn Phone.call(self, lane: Crew) -> List<Text> { @tab.texts(css(".lane-{lane.name} .call")) }
-
 test "on a phone, rings lie where they were made, are seen coming, and are struck at the prow" {
   set_time_limit(5m)
   phone = Phone(each(Model.upright, Model.sideways, Model.unfolded))
@@ -81,12 +80,12 @@ test "on a phone, rings lie where they were made, are seen coming, and are struc
   phone.tap(:hamsa, 210ms)
 
   // The word for one strike doesn't hide the next ring.
-  expect phone.call(:naga) == ["Clean!"] and phone.shows_ring(:naga, 2.5)
+  expect feedback(phone.tab, :naga) == ["Clean!"] and phone.shows_ring(:naga, 2.5)
   wait(250ms)
   for lane in Crew.all {
     expect phone.shows_ring(lane, 0.0)
     phone.tap(lane.rival(), 250ms)
-    expect phone.call(lane) == ["Clean!"]
+    expect feedback(phone.tab, lane) == ["Clean!"]
   }
 }
 
@@ -302,10 +301,7 @@ test "the reminders are wholly on the screen, and cover nothing that matters" {
   set_time_limit(5m)
   is_touch = each(true, false)
   tab = begin_race(device: if is_touch { touch_screen(320, 568) } else { small_window })
-  for _ in 0..18 {
-    tab.press("a")
-    row(tab, "l", [600])
-  }
+  row_both(tab, List.filled(18, 600))
 
   // The Naga holds its stroke at 10.8 s. At 11.2 s, both strokes still have their words.
   tab.key_down("a")

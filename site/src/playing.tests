@@ -2,6 +2,7 @@
 // turns after 14.02 s.
 import test_tabs { BrowserTab, becomes_true, css, open_blank_tab, role, wait }
 import ./projector { Frames }
+import ./rules/crew { Crew }
 import ./rules/festival { Night }
 
 // Where each boat's strokes land, in a full-size window.
@@ -70,6 +71,26 @@ pub fn row(tab: BrowserTab, key: Str, gaps: [Int]) {
   }
 }
 
+// Both crews stroke together before each of these gaps.
+pub fn row_both(tab: BrowserTab, gaps: [Int]) {
+  for gap in gaps {
+    tab.press("a")
+    row(tab, "l", [gap])
+  }
+}
+
+pub fn wait_for_result(tab: BrowserTab) {
+  expect becomes_true(40s, () => tab.is_visible("Back to the titles"))
+}
+
+// The nameplates, from the upper lane down.
+pub fn distances(tab: BrowserTab) -> List<Text> { tab.texts(css(".nameplate")) }
+
+// The word that answers a lane's latest press or missed ring, while that's showing.
+pub fn feedback(tab: BrowserTab, lane: Crew) -> List<Text> {
+  tab.texts(css(".lane-{lane.name} .call"))
+}
+
 pub fn tone_at(tab: BrowserTab, x: F64, y: F64) -> Int {
   tab.color_at(role(:img, "The river"), x, y).r
 }
@@ -80,12 +101,12 @@ pub fn has_ring(tab: BrowserTab, waterline: F64, meters: F64) -> Bool {
   tone_at(tab, x - 9.0, waterline) > 230 and tone_at(tab, x + 9.0, waterline) > 230
 }
 
-// This shows a frame only after a gap, in milliseconds, so that a test can press between two.
-pub data SlowFrames { gap: F64 = 250.0, last: F64? = none }
+// This shows at most four frames a second, so that a test can press between two.
+pub data SlowFrames { last: F64? = none }
 
 pub SlowFrames is Frames {
   fn is_shown(edit self, time: F64) -> Bool {
-    if @last is some(last) and time - last < @gap { return false }
+    if @last is some(last) and time - last < 250.0 { return false }
     @last = time
     true
   }
@@ -109,7 +130,7 @@ pub fn play_night(tab: BrowserTab, winner: Str? = none, false_caller: Str? = non
   wait(1s)
   if false_caller is some(key) { tab.key_up(key) }
   if winner is some(key) { row(tab, key, List.filled(6, 750)) }
-  expect becomes_true(40s, () => tab.is_visible("Back to the titles"))
+  wait_for_result(tab)
 }
 
 // Whether all of this is inside the card, and hasn't been scrolled out of it.

@@ -2,6 +2,7 @@
 import test_tabs { BrowserTab, becomes_true, css, role, wait }
 import ./playing {
   SlowFrames, begin_night, begin_race, hold, open_titles, small_window, touch_screen,
+  wait_for_result,
 }
 import ./projector { Frames }
 import ./rules/crew { Crew }
@@ -109,7 +110,7 @@ test "a false alarm leaves no reminder that night, but they're back on the next"
   hold(tab, "a", 550)
   wait(4450ms)
   expect reminders(tab) == []
-  expect becomes_true(40s, () => tab.is_visible("Back to the titles"))
+  wait_for_result(tab)
   tab.press("enter")
   wait(3s + 18s)
   expect tab.texts(css(".night")) == ["Night 2"] and reminders(tab) == both

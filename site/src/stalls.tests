@@ -1,6 +1,9 @@
 // These freeze the picture for a while, on reel 9, and go on pressing.
 import test_tabs { BrowserTab, css, wait }
-import ./playing { begin_race, boat_x, has_ring, lower_waterline, row, upper_waterline }
+import ./playing {
+  begin_festival, begin_race, distances, has_ring, hold, lower_waterline, row, row_both,
+  upper_waterline,
+}
 import ./projector { Frames }
 
 with test_tabs, Frames = Freezable {}
@@ -18,8 +21,6 @@ fn stall(steps: fn()) {
   Frames.is_frozen = false
   wait(1ms)
 }
-
-fn distances(tab: BrowserTab) -> List<Text> { tab.texts(css(".nameplate")) }
 
 test "a rival's key doesn't carry a boat past its ring while the picture is frozen" {
   set_time_limit(3m)
@@ -43,20 +44,10 @@ test "a rival's key doesn't carry a boat past its ring while the picture is froz
 test "keeping the beat through a stall makes no stroke, and each boat goes just 3 m" {
   set_time_limit(3m)
   tab = begin_race()
-  for _ in 0..10 {
-    tab.press("a")
-    row(tab, "l", [600])
-  }
-
+  row_both(tab, List.filled(10, 600))
   tab.resize(1280, 720)
   expect distances(tab) == ["Black Naga 62 m out", "White Hamsa 62 m out"]
-  stall(() => {
-    for gap in [600, 600, 600, 600, 299] {
-      tab.press("a")
-      row(tab, "l", [gap])
-    }
-  })
-
+  stall(() => row_both(tab, [600, 600, 600, 600, 299]))
   expect distances(tab) == ["Black Naga 65 m out", "White Hamsa 65 m out"]
   expect tab.texts(css(".call")) == ["Even", "Even"]
   for waterline in [upper_waterline, lower_waterline] {
@@ -117,4 +108,25 @@ test "while the race waits, a press neither begins a hold nor ends one, but lett
 
   wait(1s)
   expect tab.count(css(".cry")) == Int(is_call)
+}
+
+test "letting go doesn't hurry a race that's waiting for a stalled browser" {
+  set_time_limit(3m)
+  held_ms = each(0, 250)
+  tab = begin_festival()
+
+  // The page's clock only starts with its first frame.
+  wait(250ms)
+  stall(() => {
+    wait(2750ms)
+    for _ in 0..20 {
+      hold(tab, "a", held_ms)
+      wait(Duration.from_ms(500 - held_ms))
+    }
+
+    // With no more frames, the race only runs for the first 0.3 s of its countdown.
+    tab.press("a")
+    expect tab.texts(css(".countdown")) == ["3"]
+    expect distances(tab) == ["Black Naga 2 m out", "White Hamsa 2 m out"]
+  })
 }

@@ -2,7 +2,7 @@
 // current slackens from 9.02 s, and the crowd sits until 12.02 s. Where nobody rows, the
 // lanes' cameras drift with the current too.
 import test_tabs { BrowserTab, css, wait }
-import ./playing { begin_night, begin_race, full_size, row, tone_at, touch_screen }
+import ./playing { begin_night, begin_race, distances, full_size, row_both, tone_at, touch_screen }
 import ./rules/festival { Night }
 
 with test_tabs
@@ -47,42 +47,37 @@ test "both rows of hyacinths in both lanes slow with the current, by half before
   for lantern in lanterns { expect_slowing(lantern.travel) }
 }
 
-fn flower_in_close_up(tab: BrowserTab) -> Int { next_bright(tab, 1126, 352.0, 215) }
+// Follows the close-up's flower from the drum until the turn, and checks its last six seconds.
+fn expect_flower_to_slow(turns_after: Int, find_flower: fn() -> Int, pass_a_second: fn()) {
+  var travel = List<Int>()
+  for _ in 0..turns_after {
+    before = find_flower()
+    pass_a_second()
+
+    // As one leaves the iris, the next comes in 104 units behind it.
+    travel.push((find_flower() - before).floor_mod(104))
+  }
+
+  expect_slowing(travel[turns_after - 6..])
+}
+
+fn flower_at_full_size(tab: BrowserTab) -> Int { next_bright(tab, 1126, 352.0, 215) }
 
 test "the hyacinths in the close-up slow in the same way" {
   set_time_limit(3m)
   tab = begin_race(device: full_size)
-  wait(8s)
-  var travel = List<Int>()
-  for _ in 0..6 {
-    before = flower_in_close_up(tab)
-    wait(1s)
-
-    // As one leaves the iris, the next comes in 104 pixels behind it.
-    travel.push((flower_in_close_up(tab) - before).floor_mod(104))
-  }
-
-  expect_slowing(travel)
+  expect_flower_to_slow(14, () => flower_at_full_size(tab), () => wait(1s))
 }
 
 test "the close-up gives the same warning at top speed, on the shortest reel and the longest" {
   set_time_limit(5m)
   (reel, turns_after) = each((333, 14), (1330, 22))
   tab = begin_race(device: full_size, reel: reel)
-  var travel = List<Int>()
-  for second in 0..turns_after {
-    before = flower_in_close_up(tab)
-    for _ in 0..2 {
-      tab.press("a")
-      row(tab, "l", [500])
-    }
-
-    if second >= turns_after - 6 {
-      travel.push((flower_in_close_up(tab) - before).floor_mod(104))
-    }
-  }
-
-  expect_slowing(travel)
+  expect_flower_to_slow(
+    turns_after,
+    () => flower_at_full_size(tab),
+    () => row_both(tab, [500, 500]),
+  )
 }
 
 // At 390 by 800 the close-up's center is at (325.3, 400), and it's 85% of its size at 1280 by 720.
@@ -97,18 +92,7 @@ fn flower_on_phone(tab: BrowserTab) -> Int {
 test "an upright phone's large close-up gives the same warning at top speed" {
   set_time_limit(3m)
   tab = begin_race(device: upright)
-  var travel = List<Int>()
-  for second in 0..14 {
-    before = flower_on_phone(tab)
-    for _ in 0..2 {
-      tab.press("a")
-      row(tab, "l", [500])
-    }
-
-    if second >= 8 { travel.push((flower_on_phone(tab) - before).floor_mod(104)) }
-  }
-
-  expect_slowing(travel)
+  expect_flower_to_slow(14, () => flower_on_phone(tab), () => row_both(tab, [500, 500]))
 }
 
 // The tones at a grid of points in the upper lane's open water, column by column.
@@ -211,14 +195,13 @@ test "while both crews row, both lanes are calming before the crowd rises, and g
   // This looks at 9 s, when the current is full, at 12 s, when it's 40% of that, and at 14 s.
   var looks = List<List<[Int; 2]>>()
   for stroke in 1..=28 {
-    tab.press("a")
-    row(tab, "l", [500])
+    row_both(tab, [500])
     if stroke is 18 | 24 | 28 {
       looks.push(lanes.map(lane => [lane.shaking(tab), lane.ripples(tab)]))
     }
   }
 
-  expect tab.texts(css(".nameplate")) == ["Black Naga 142 m out", "White Hamsa 142 m out"]
+  expect distances(tab) == ["Black Naga 142 m out", "White Hamsa 142 m out"]
   for lane in 0..2 {
     (choppy, calming, glassy) = (looks[0][lane], looks[1][lane], looks[2][lane])
     for measure in 0..2 {
