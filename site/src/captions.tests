@@ -1,5 +1,6 @@
 import test_tabs { BrowserTab, css, role, wait }
-import ./playing { begin_race, distances, feedback, row }
+import ./layout { Area, cramped }
+import ./playing { begin_race, distances, feedback, hold, row, small_window, touch_screen }
 
 with test_tabs
 
@@ -71,4 +72,38 @@ test "a broken ring's rim is answered with its own word, early or late" {
     expect feedback(tab, :naga) == [word]
     wait(Duration.from_ms(gap))
   }
+}
+
+// No control or other caption covers any of these, and they're clear of the rings behind each boat.
+fn expect_in_the_clear(tab: BrowserTab, captions: Str, count: Int) {
+  for (width, height) in cramped {
+    tab.resize(width, height)
+    rings = Crew.all.map(lane => Area.rings_astern.box(lane, (width, height)))
+    others = tab.bounding_boxes(css("button, .pad span, .plaque p, .cry"))
+    boxes = tab.bounding_boxes(css(captions))
+    expect boxes.size == count
+    for box in boxes {
+      expect others.filter(other => other.overlaps(box)) == [box]
+      expect not rings.any(row => row.overlaps(box))
+      expect box.x >= 0.0 and box.x + box.width <= F64(width)
+    }
+
+    expect not tab.overflows_horizontally(css(".lane-naga .nameplate"))
+  }
+}
+
+test "in a cramped window, the nameplates, lanterns, night and calls are all in the clear" {
+  set_time_limit(3m)
+  is_touch = each(true, false)
+  tab = begin_race(device: if is_touch { touch_screen(320, 454) } else { small_window })
+  row(tab, "a", List.filled(24, 500))
+  tab.key_down("l")
+  hold(tab, "a", 500)
+  row(tab, "a", [500, 500, 500])
+  expect_in_the_clear(tab, ".plaque p, .cry", 7)
+
+  // The longest nameplate is the Hamsa's, once the Naga has stranded it in the upper lane.
+  wait(4s)
+  expect tab.texts(css(".lane-naga .nameplate")) == ["White Hamsa 153 m from home"]
+  expect_in_the_clear(tab, ".plaque p", 5)
 }

@@ -1,5 +1,5 @@
 // These play whole festivals on the page, from reel 9.
-import test_tabs { BrowserTab, becomes_true, css, wait }
+import test_tabs { BrowserTab, css, wait }
 import ./playing { begin_festival, begin_race, is_on_card, play_night, row_both }
 
 with test_tabs

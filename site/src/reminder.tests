@@ -1,11 +1,17 @@
-// These read the reminder of how to call. Reel 9 turns at 14.02 s, and reel 10 at 21.64 s.
-import test_tabs { BrowserTab, becomes_true, css, role, wait }
+// These read the reminder of how to call, and then check where it is. Reel 9 turns at 14.02 s, and
+// reel 10 at 21.64 s.
+import test_tabs { BrowserTab, css, role, wait }
+import ./layout { Area, Circle, cramped }
+import ./picture/hyacinths { CloseUp }
+import ./picture/screen { Screen }
+import ./picture/shot { Shot }
 import ./playing {
-  SlowFrames, begin_night, begin_race, hold, open_titles, small_window, touch_screen,
-  wait_for_result,
+  SlowFrames, begin_festival, begin_night, begin_race, hold, open_titles, row, row_both,
+  small_window, touch_screen, wait_for_result,
 }
 import ./projector { Frames }
 import ./rules/crew { Crew }
+import ./rules/screening { Screening }
 
 with test_tabs
 
@@ -148,4 +154,84 @@ test "at four frames a second, the reminder is up before the first hold that can
   hold(tab, "a", 550)
   wait(5500ms)
   expect tab.texts(css(".verdict")) == ["The Black Naga called 5.0 s ahead, and gets the lantern."]
+}
+
+// The close-up, as the picture places it, with its black edge.
+fn close_up_in(width: Int, height: Int) -> Circle {
+  screen = Screen.fit(width, height, 1.0)
+  close_up = CloseUp(screen, Shot(Screening(9, []), :naga, screen.width, screen.frame_height()))
+  unit = F64(width) / screen.width
+  Circle {
+    x: close_up.x * unit,
+    y: F64(height) / 2.0 + close_up.y * unit,
+    radius: (close_up.radius + 6.0) * unit,
+  }
+}
+
+// All that's painted of a boat and its rings while a reminder can be showing.
+const painted: List<Area> = [:rings_and_hoop, :hull_and_crew, :flag_and_bow, :climbing_pennant]
+
+fn expect_clear_reminders(tab: BrowserTab, width: Int, height: Int) {
+  tab.resize(width, height)
+  expect_whole_advice(tab)
+  others = tab.bounding_boxes(css("p, button, .pad span"))
+  for lane in Crew.all {
+    box = tab.bounding_box(css(".lane-{lane.name} .reminder"))
+    top = F64(Int(lane) * height) / 2.0
+    expect box.x >= 0.0 and box.x + box.width <= F64(width)
+    expect box.y >= top and box.y + box.height <= top + F64(height) / 2.0
+    expect others.filter(other => other.overlaps(box)) == [box]
+    expect painted.filter(area => area.box(lane, (width, height)).overlaps(box)) == []
+    expect not close_up_in(width, height).overlaps(box)
+  }
+}
+
+// Whatever the window, a player is told what to wait for as well as what to hold.
+fn expect_whole_advice(tab: BrowserTab) {
+  for lane in Crew.all {
+    [words] = tab.texts(css(".lane-{lane.name} .reminder")) else panic("a lane has one reminder")
+    expect ["water slows", "hold {lane.key.lower_ascii()} "].all(
+      part => words.lower_ascii().contains(part)
+    )
+  }
+}
+
+// Any narrower, and these would need the shorter wording or the smaller letters.
+const tightest: List<(Int, Int)> = [(560, 256), (360, 300)]
+
+test "the reminders are wholly on the screen, and cover nothing that matters" {
+  set_time_limit(5m)
+  is_touch = each(true, false)
+  tab = begin_race(device: if is_touch { touch_screen(320, 568) } else { small_window })
+  row_both(tab, List.filled(18, 600))
+
+  // The Naga holds its stroke at 10.8 s. At 11.2 s, both strokes still have their words.
+  tab.key_down("a")
+  row(tab, "l", [400])
+  expect tab.texts(css(".call")) == ["Even", "Even"]
+  sizes =
+    [(1280, 720), (390, 800), (740, 340), (320, 300), (320, 320), (375, 553)] + cramped + tightest
+  for (width, height) in sizes { expect_clear_reminders(tab, width, height) }
+
+  // This is the widest word.
+  tab.press("l")
+  tab.press("l")
+  expect tab.texts(css(".call")) == ["Even", "Too fast!"]
+  for (width, height) in sizes { expect_clear_reminders(tab, width, height) }
+}
+
+test "the reminder is smaller than the countdown's advice" {
+  set_time_limit(3m)
+  (width, height) = each((1280, 720), (320, 568), (740, 340))
+  tab = begin_festival(device: touch_screen(width, height))
+  advice = tab.bounding_boxes(css(".lane-naga .advice, .lane-naga kbd"))
+  tab.resize(100, 100)
+  wait(12s)
+  tab.resize(width, height)
+  reminder = tab.bounding_boxes(css(".lane-naga .reminder, .lane-naga kbd"))
+
+  // The second of each is the key, which goes by the size of the letters.
+  for i in 0..2 {
+    expect reminder[i].width < advice[i].width and reminder[i].height < advice[i].height
+  }
 }

@@ -1,7 +1,7 @@
 // These read pixels from the canvas, to check that the turn shows in the water first. On reel 9 the
 // current slackens from 9.02 s, and the crowd sits until 12.02 s. Where nobody rows, the
 // lanes' cameras drift with the current too.
-import test_tabs { BrowserTab, css, wait }
+import test_tabs { BrowserTab, wait }
 import ./playing { begin_night, begin_race, distances, full_size, row_both, tone_at, touch_screen }
 import ./rules/festival { Night }
 
