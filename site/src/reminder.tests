@@ -144,12 +144,8 @@ test "the reminders are there on the third night too" {
 test "at four frames a second, the reminder is up before the first hold that can win on any reel"
     with Frames = SlowFrames {} {
   set_time_limit(3m)
-  tab = open_titles(reel: 333)
-
-  // The page's clock only starts with its first frame.
-  wait(250ms)
-  tab.click("Two players")
-  wait(3s + 8510ms)
+  tab = begin_race(reel: 333)
+  wait(8510ms)
   expect reminders(tab) == both
   hold(tab, "a", 550)
   wait(5500ms)

@@ -114,11 +114,8 @@ test "letting go doesn't hurry a race that's waiting for a stalled browser" {
   set_time_limit(3m)
   held_ms = each(0, 250)
   tab = begin_festival()
-
-  // The page's clock only starts with its first frame.
-  wait(250ms)
   stall(() => {
-    wait(2750ms)
+    wait(3s)
     for _ in 0..20 {
       hold(tab, "a", held_ms)
       wait(Duration.from_ms(500 - held_ms))
