@@ -1,6 +1,7 @@
 import test_tabs { BrowserTab, becomes_true, css, role, wait }
 import ./playing {
   begin_festival, begin_race, distances, is_on_card, open_titles, row, touch_screen,
+  wait_for_result,
 }
 
 with test_tabs
@@ -48,8 +49,9 @@ test "a whole race is announced, scored and followed by another" {
   expect tab.texts(role(:timer)) == ["3"]
 }
 
-// Presses each key at its time, which is in milliseconds from now.
-fn play(tab: BrowserTab, presses: [(Int, Text)]) {
+// Presses each crew's key at these times, which are in milliseconds from now.
+fn play(tab: BrowserTab, naga: [Int], hamsa: [Int]) {
+  presses = naga.map(time => (time, Text("a"))) + hamsa.map(time => (time, Text("l")))
   var now = 0
   for (time, key) in presses.sorted() {
     wait(Duration.from_ms(time - now))
@@ -67,7 +69,7 @@ test "the result counts each crew's snags, marks them on its strip, and has a ke
   // one.
   naga = [10_800, 11_500, 12_000, 12_700, 13_200, 14_000, 20_960]
   hamsa = [12_800, 13_300, 14_000, 20_960, 22_140, 22_810]
-  play(tab, naga.map(time => (time, Text("a"))) + hamsa.map(time => (time, Text("l"))))
+  play(tab, naga, hamsa)
   expect becomes_true(15s, () => tab.is_visible("Next night"))
   expect tab.texts(css(".record p")) == [
     "Stranded its rival 63 m out. Struck 1 of 3 rings, 0 cleanly, with 1 snag and 0 splashes.",
@@ -94,11 +96,35 @@ test "the result counts each crew's snags, marks them on its strip, and has a ke
   }
 }
 
+test "if both boats cross in the same 0.01 s, the one that's farther over wins by a whisker" {
+  set_time_limit(3m)
+  tab = begin_race()
+  naga = [13_000, 13_500, 14_000, 21_040, 21_480, 22_040]
+  hamsa = [13_000, 13_560, 14_000, 21_040, 21_540, 22_040]
+  play(tab, naga, hamsa)
+  expect becomes_true(15s, () => tab.count(css(".pads")) == 0)
+  expect distances(tab) == ["White Hamsa 0 m from home", "Black Naga 0 m from home"]
+  wait_for_result(tab)
+  expect tab.texts(css("[role=alert] > *")) == ["The Black Naga wins", "by a whisker"]
+  expect tab.texts(css(".record h3")) == ["Black Naga 2 lanterns", "White Hamsa 0 lanterns"]
+}
+
 // The crew with this key makes the race's only stroke, which strands its rival a little farther
 // out.
 fn win_lazily(tab: BrowserTab, key: Str) {
   row(tab, key, [24_000])
   expect becomes_true(15s, () => tab.is_visible("Next night"))
+}
+
+test "one stroke on the drum wins by 8 m, and the records tell of one ring and of none" {
+  set_time_limit(3m)
+  tab = begin_race()
+  win_lazily(tab, "a")
+  expect tab.texts(css("[role=alert] > *")) == ["The Black Naga wins", "by 8 m"]
+  expect tab.texts(css(".record p")) == [
+    "Stranded its rival 43 m out. Was left no rings to strike.",
+    "Stranded its rival 35 m out. Struck 0 of 1 ring, 0 cleanly, with 0 snags and 0 splashes.",
+  ]
 }
 
 test "a small phone that's on its side shows who won" {

@@ -25,6 +25,16 @@ test "a held key makes one stroke, and a browser's shortcut makes none" {
   expect tab.texts(css(".call")) == ["Even", "Even"]
 }
 
+test "a key makes no stroke with Alt or Meta, but does with Shift" {
+  set_time_limit(3m)
+  tab = begin_race()
+  tab.press("alt+a")
+  tab.press("meta+l")
+  expect feedback(tab, :naga) == [] and feedback(tab, :hamsa) == []
+  tab.press("shift+a")
+  expect feedback(tab, :naga) == ["Even"] and feedback(tab, :hamsa) == []
+}
+
 // A key that's pressed while nothing has the focus reaches the page as a copy, whose time is when
 // the browser got round to it. A test's clock never runs late, so this has to check the focus.
 fn hears_keys_on_time(tab: BrowserTab) -> Bool { tab.count(css("main:focus, main :focus")) == 1 }
@@ -112,6 +122,17 @@ test "two fingers row the two boats at once" {
   expect tab.texts(css(".call")) == ["Even", "Even"]
 }
 
+test "a lone player has the only thumb's label, and can tap either side of the screen" {
+  set_time_limit(3m)
+  tab = open_titles(device: touch_screen(390, 800))
+  tab.tap("The Ferryman")
+  wait(3s + 100ms)
+  expect tab.texts(css(".pad span")) == ["A"] and feedback(tab, :naga) == []
+  tab.finger_down(css("main"), 370.0, 700.0)
+  tab.finger_up()
+  expect feedback(tab, :naga) == ["Even"]
+}
+
 test "a pause stops the race and its keys, and it carries on from the same place" {
   set_time_limit(3m)
   tab = begin_race()
@@ -123,6 +144,25 @@ test "a pause stops the race and its keys, and it carries on from the same place
   expect distances(tab) == ["Black Naga 5 m out", "White Hamsa 3 m out"]
   row(tab, "l", [500])
   expect distances(tab) == ["Black Naga 10 m out", "White Hamsa 8 m out"]
+}
+
+test "nothing pauses a race once it has finished, and its result comes 2 s later" {
+  set_time_limit(3m)
+  tab = begin_race()
+
+  // Nobody rows, so both boats finish at 23.51 s.
+  wait(23_500ms)
+  expect tab.is_visible("Pause")
+  wait(500ms)
+  expect not tab.is_visible("Pause")
+  tab.press("escape")
+  expect not tab.is_visible("Carry on")
+  wait(1500ms)
+  expect not tab.is_visible("A dead heat")
+  wait(20ms)
+  expect tab.is_visible("A dead heat")
+  tab.press("escape")
+  expect tab.is_visible("A dead heat") and not tab.is_visible("Carry on")
 }
 
 // Taps a point of the window. A test's pointer can only leave a dialog by being dragged out of it.

@@ -1,6 +1,6 @@
 // These play whole festivals on the page, from reel 9.
 import test_tabs { BrowserTab, css, wait }
-import ./playing { begin_festival, begin_race, is_on_card, play_night, row_both }
+import ./playing { begin_festival, begin_race, is_on_card, play_night, row_both, wait_for_result }
 
 with test_tabs
 
@@ -148,4 +148,14 @@ test "with a race each and a dead heat, the festival is shared" {
   play_night(tab)
   expect headlines(tab)[1..3] == ["The festival is shared", "at 3 lanterns each"]
   expect nights(tab)[2] == "Full moon, Dead heat, Nobody, 1, 1"
+}
+
+test "reel 1 follows reel 9999" {
+  set_time_limit(5m)
+  tab = begin_festival(reel: 9999)
+  wait_for_result(tab)
+  expect headlines(tab)[0] == "Night 1 · End of reel 9999"
+  tab.click("Next night")
+  wait_for_result(tab)
+  expect headlines(tab)[0] == "Night 2 · End of reel 1"
 }

@@ -1,6 +1,6 @@
 // These look at the rings on three phones, whose screens lay the picture out differently.
 import test_tabs { BoundingBox, BrowserTab, css, wait }
-import ./playing { begin_race, feedback, tone_at, touch_screen }
+import ./playing { begin_race, boat_x, feedback, tone_at, touch_screen }
 import ./rules/crew { Crew }
 
 with test_tabs

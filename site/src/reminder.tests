@@ -66,6 +66,19 @@ test "the reminder says to wait for the water, in the same words before and afte
   expect reminders(tab) == both_in_full
 }
 
+test "only a window that's too small for the full wording has the short one" {
+  set_time_limit(3m)
+  tab = begin_race()
+  wait(9s)
+  for (width, height, expected) in [
+    (559, 399, both), (319, 453, both), (560, 399, both_in_full), (559, 400, both_in_full),
+    (319, 454, both_in_full), (320, 400, both_in_full),
+  ] {
+    tab.resize(width, height)
+    expect reminders(tab) == expected
+  }
+}
+
 test "holding as soon as the reminder appears is a false alarm" {
   set_time_limit(3m)
   tab = begin_race()
