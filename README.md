@@ -103,7 +103,7 @@ The proofs cover the rules in site/src/rules, and the sums that place a ring in 
 
 | Rule | Proved | Only tested |
 |-|-|-|
-| Holding never changes a race | With two players, the same presses give the same race, however long each is held. | Computer crews row as they did before they could call, in 600 races. Letting go doesn't hurry a race that's waiting for a stalled browser. |
+| Holding never changes a race | With two players, the same presses give the same race, however long each is held. | Computer crews row the same 600 races from one version to the next. Letting go doesn't hurry a race that's waiting for a stalled browser. |
 | Half a second's hold is a call | Take a race for two in which nobody has called and the rival isn't holding. A press calls exactly when it comes at 5 s or later, and its 0.5 s hold ends before the title card. In any race, pressing or letting go leaves the rival's hold alone, and nothing replaces the first call. | Which of two holds calls first, ties, and calling against a computer crew. A hold ends when its own key or finger lets go, even between frames. Key repeats are ignored, and a pause cancels a player's hold. When the pennant climbs, flies and drops, and that its words cover no ring in eight small windows. |
 | A call is right exactly when the water had slackened | The caller gets the lantern if the current was below full at the call, and otherwise the rival does. A tie earns nothing. There's no verdict until the title card. With two players, the pennants give nothing away: until the card, they don't depend on the reel. | That the slackening begins 5 s before the turn. The verdict's words and its rounding. A right call and a false one leave the same words and lanterns on the page until the card. |
 | Computer crews call | Each plans its call within the range given under "Calling the turn". | It then calls at that moment, with the same pennant as a player, even after a pause. The Trickster's range is the same for early turns and late ones. |

@@ -18,7 +18,7 @@ fn next_verdict(tab: BrowserTab) -> Text {
 }
 
 fn callers(tab: BrowserTab) -> List<Crew> {
-  Crew.all.filter(crew => tab.texts(css(".lane-{crew.name} .cry")) == ["Calls the turn!"])
+  Crew.all.filter(crew => tab.texts(css(".lane-{crew.name} .turn-call")) == ["Calls the turn!"])
 }
 
 test "a right call and a false one that's 0.01 s earlier look alike until the title card" {

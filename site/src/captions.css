@@ -56,7 +56,7 @@ p {
   letter-spacing: 0.06em;
 }
 
-.call {
+.feedback {
   right: calc(100% - var(--boat-x) + 22 * var(--unit));
   bottom: calc(15.3% + 28 * var(--unit));
   padding: 0 0.45em;
@@ -67,7 +67,7 @@ p {
 }
 
 /* This stands over the pennant that picture/pennant.stet draws, far above the rings. */
-.cry {
+.turn-call {
   right: calc(100% - var(--boat-x) - 166 * var(--unit));
   bottom: calc(15.3% + 150 * var(--unit));
   padding: 0 0.5em;
@@ -165,7 +165,7 @@ p {
 
 /* There's no room over the pennant here, but going out there's no ring under a boat. */
 @media (max-height: 319px) {
-  .cry { right: auto; bottom: 0; left: calc(var(--boat-x) + 44 * var(--unit)) }
+  .turn-call { right: auto; bottom: 0; left: calc(var(--boat-x) + 44 * var(--unit)) }
 }
 
 @media (orientation: portrait) {

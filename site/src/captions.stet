@@ -24,7 +24,7 @@ table name_strike(strike: Strike) -> Str {
 }
 
 // The word for what a crew last did, and how many ticks ago that was.
-fn call(race: Race, crew: Crew) -> (Text, Int)? {
+fn latest_feedback(race: Race, crew: Crew) -> (Text, Int)? {
   if race.scene() == :outward {
     boat = race.out.of(crew)
     return (name_stroke(try boat.last_press), boat.since_press)
@@ -64,11 +64,11 @@ view Lane(lane: Crew) {
         if lane == :naga { <p class="night">"Night {game.festival.night().number}"</p> }
       </div>
     </div>
-    if call(race, crew) is some((word, age)) and age < 60 {
-      <p class="call" style.opacity={min(2.0 - F64(age) / 30.0, 1.0)}>{word}</p>
+    if latest_feedback(race, crew) is some((word, age)) and age < 60 {
+      <p class="feedback" style.opacity={min(2.0 - F64(age) / 30.0, 1.0)}>{word}</p>
     }
     if game.screening.pennant(crew) == :flying {
-      <p class="cry" role="status">"Calls the turn!"</p>
+      <p class="turn-call" role="status">"Calls the turn!"</p>
     }
     if game.screening.reminds(crew) {
       <p class="reminder">

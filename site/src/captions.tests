@@ -79,7 +79,7 @@ fn expect_in_the_clear(tab: BrowserTab, captions: Str, count: Int) {
   for (width, height) in cramped {
     tab.resize(width, height)
     rings = Crew.all.map(lane => Area.rings_astern.box(lane, (width, height)))
-    others = tab.bounding_boxes(css("button, .pad span, .plaque p, .cry"))
+    others = tab.bounding_boxes(css("button, .pad span, .plaque p, .turn-call"))
     boxes = tab.bounding_boxes(css(captions))
     expect boxes.size == count
     for box in boxes {
@@ -100,7 +100,7 @@ test "in a cramped window, the nameplates, lanterns, night and calls are all in 
   tab.key_down("l")
   hold(tab, "a", 500)
   row(tab, "a", [500, 500, 500])
-  expect_in_the_clear(tab, ".plaque p, .cry", 7)
+  expect_in_the_clear(tab, ".plaque p, .turn-call", 7)
 
   // The longest nameplate is the Hamsa's, once the Naga has stranded it in the upper lane.
   wait(4s)

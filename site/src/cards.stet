@@ -117,9 +117,9 @@ view Result(race: Race, festival: Festival) {
       "Night {festival.night().number} · " <span>"End of reel {race.river.reel}"</span>
     </p>
     <div role="alert">
-      if festival.outcome() is some(crown) {
-        <h2>{wording.crown(crown)}</h2>
-        <p class="aside">{wording.final_score(festival, crown)}</p>
+      if festival.outcome() is some(festival_outcome) {
+        <h2>{wording.festival_heading(festival_outcome)}</h2>
+        <p class="aside">{wording.final_score(festival, festival_outcome)}</p>
       } else if outcome is :won(winner) {
         <h2>"The {winner.title} wins"</h2>
         <p class="aside">{wording.margin(race, winner)}</p>

@@ -18,11 +18,11 @@ test "a held key makes one stroke, and a browser's shortcut makes none" {
   tab.key_down("a")
   tab.key_repeat("a")
   tab.press("ctrl+l")
-  expect tab.texts(css(".call")) == ["Even"]
+  expect tab.texts(css(".feedback")) == ["Even"]
 
   // The other player isn't blocked meanwhile.
   tab.press("l")
-  expect tab.texts(css(".call")) == ["Even", "Even"]
+  expect tab.texts(css(".feedback")) == ["Even", "Even"]
 }
 
 test "a key makes no stroke with Alt or Meta, but does with Shift" {
@@ -115,11 +115,12 @@ test "two fingers row the two boats at once" {
   set_time_limit(3m)
   tab = begin_race()
   tab.finger_down(css(".pads"), 50.0, 250.0, finger: 1)
-  expect tab.count(css(".lane-naga .call")) == 1 and tab.count(css(".lane-hamsa .call")) == 0
+  expect tab.count(css(".lane-naga .feedback")) == 1
+    and tab.count(css(".lane-hamsa .feedback")) == 0
   tab.finger_down(css(".pads"), 350.0, 250.0, finger: 2)
   tab.finger_up(finger: 1)
   tab.cancel_touch()
-  expect tab.texts(css(".call")) == ["Even", "Even"]
+  expect tab.texts(css(".feedback")) == ["Even", "Even"]
 }
 
 test "a lone player has the only thumb's label, and can tap either side of the screen" {

@@ -88,7 +88,7 @@ pub fn distances(tab: BrowserTab) -> List<Text> { tab.texts(css(".nameplate")) }
 
 // The word that answers a lane's latest press or missed ring, while that's showing.
 pub fn feedback(tab: BrowserTab, lane: Crew) -> List<Text> {
-  tab.texts(css(".lane-{lane.name} .call"))
+  tab.texts(css(".lane-{lane.name} .feedback"))
 }
 
 pub fn tone_at(tab: BrowserTab, x: F64, y: F64) -> Int {

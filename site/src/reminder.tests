@@ -142,7 +142,7 @@ test "a lone player is reminded until the Champion calls, and the Champion never
   wait(3s + 10s)
   expect reminders(tab) == ["naga: Hold A when water slows"]
   wait(2s)
-  expect tab.texts(css(".lane-hamsa .cry")) == ["Calls the turn!"] and reminders(tab) == []
+  expect tab.texts(css(".lane-hamsa .turn-call")) == ["Calls the turn!"] and reminders(tab) == []
 }
 
 test "the reminders are there on the third night too" {
@@ -182,7 +182,7 @@ const painted: List<Area> = [:rings_and_hoop, :hull_and_crew, :flag_and_bow, :cl
 
 fn expect_clear_reminders(tab: BrowserTab, width: Int, height: Int) {
   tab.resize(width, height)
-  expect_whole_advice(tab)
+  expect_water_and_key_named(tab)
   others = tab.bounding_boxes(css("p, button, .pad span"))
   for lane in Crew.all {
     box = tab.bounding_box(css(".lane-{lane.name} .reminder"))
@@ -196,7 +196,7 @@ fn expect_clear_reminders(tab: BrowserTab, width: Int, height: Int) {
 }
 
 // Whatever the window, a player is told what to wait for as well as what to hold.
-fn expect_whole_advice(tab: BrowserTab) {
+fn expect_water_and_key_named(tab: BrowserTab) {
   for lane in Crew.all {
     [words] = tab.texts(css(".lane-{lane.name} .reminder")) else panic("a lane has one reminder")
     expect ["water slows", "hold {lane.key.lower_ascii()} "].all(
@@ -217,7 +217,7 @@ test "the reminders are wholly on the screen, and cover nothing that matters" {
   // The Naga holds its stroke at 10.8 s. At 11.2 s, both strokes still have their words.
   tab.key_down("a")
   row(tab, "l", [400])
-  expect tab.texts(css(".call")) == ["Even", "Even"]
+  expect tab.texts(css(".feedback")) == ["Even", "Even"]
   sizes =
     [(1280, 720), (390, 800), (740, 340), (320, 300), (320, 320), (375, 553)] + cramped + tightest
   for (width, height) in sizes { expect_clear_reminders(tab, width, height) }
@@ -225,7 +225,7 @@ test "the reminders are wholly on the screen, and cover nothing that matters" {
   // This is the widest word.
   tab.press("l")
   tab.press("l")
-  expect tab.texts(css(".call")) == ["Even", "Too fast!"]
+  expect tab.texts(css(".feedback")) == ["Even", "Too fast!"]
   for (width, height) in sizes { expect_clear_reminders(tab, width, height) }
 }
 

@@ -38,7 +38,7 @@ test "a rival's key doesn't carry a boat past its ring while the picture is froz
   })
 
   expect distances(tab) == ["White Hamsa 28 m from home", "Black Naga 29 m from home"]
-  expect has_ring(tab, lower_waterline, 3.2) and tab.count(css(".call")) == 0
+  expect has_ring(tab, lower_waterline, 3.2) and tab.count(css(".feedback")) == 0
 }
 
 test "keeping the beat through a stall makes no stroke, and each boat goes just 3 m" {
@@ -49,7 +49,7 @@ test "keeping the beat through a stall makes no stroke, and each boat goes just 
   expect distances(tab) == ["Black Naga 62 m out", "White Hamsa 62 m out"]
   stall(() => row_both(tab, [600, 600, 600, 600, 299]))
   expect distances(tab) == ["Black Naga 65 m out", "White Hamsa 65 m out"]
-  expect tab.texts(css(".call")) == ["Even", "Even"]
+  expect tab.texts(css(".feedback")) == ["Even", "Even"]
   for waterline in [upper_waterline, lower_waterline] {
     expect [0.0, 1.5, 3.0, 6.0, 9.0].filter(meters => has_ring(tab, waterline, meters))
       == [3.0, 9.0]
@@ -85,7 +85,7 @@ test "no way of pressing does anything after a stall's first 0.3 s, even after a
   })
 
   // Both have drifted from 2 m out for 0.3 s, and then the Hamsa made its one stroke.
-  expect tab.texts(css(".call")) == ["Even"]
+  expect tab.texts(css(".feedback")) == ["Even"]
   expect distances(tab) == ["Black Naga 3 m out", "White Hamsa 3 m out"]
   wait(500ms)
   expect distances(tab) == ["Black Naga 4 m out", "White Hamsa 8 m out"]
@@ -107,7 +107,7 @@ test "while the race waits, a press neither begins a hold nor ends one, but lett
   })
 
   wait(1s)
-  expect tab.count(css(".cry")) == Int(is_call)
+  expect tab.count(css(".turn-call")) == Int(is_call)
 }
 
 test "letting go doesn't hurry a race that's waiting for a stalled browser" {

@@ -93,7 +93,7 @@ test "Pause and Sound can be tapped together, and neither rows" {
     tab.finger_down("Sound", 20.0, 20.0, finger: 2)
     for finger in lifts { tab.finger_up(finger: finger) }
     carry_on(tab)
-    expect tab.attribute("Sound", "aria-pressed") == is_on and tab.count(css(".call")) == 0
+    expect tab.attribute("Sound", "aria-pressed") == is_on and tab.count(css(".feedback")) == 0
   }
 }
 
@@ -111,5 +111,5 @@ test "a lone tap works just once too, and one that slides off or is interrupted 
   }
 
   tab.tap("Pause")
-  expect tab.is_visible("Carry on") and tab.count(css(".call")) == 0
+  expect tab.is_visible("Carry on") and tab.count(css(".feedback")) == 0
 }

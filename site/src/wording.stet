@@ -37,7 +37,7 @@ pub fn prize(race: Race, outcome: Outcome, is_last: Bool) -> Text {
   "The {winner.title} wins tonight’s race {margin(race, winner)}, and two lanterns."
 }
 
-pub fn crown(outcome: Outcome) -> Text {
+pub fn festival_heading(outcome: Outcome) -> Text {
   if outcome is :won(winner) {
     "The {winner.title} wins the festival"
   } else {

@@ -16,7 +16,7 @@ data Spectator { index: Int, x: F64, shoulder_y: F64, risen: F64, sway: F64 }
 
 pub fn draw(pen: Pen, shot: Shot) {
   wash(pen, shot.width, -45.0, 0.0, [silver(0.2), silver(0.08)])
-  draw_pennants(pen, shot)
+  draw_banners(pen, shot)
 
   // The crowd moves in a few jerky poses, as it would in a film that's cranked by hand.
   standing = (shot.crowd_standing * 8.0).ceil() / 8.0
@@ -82,7 +82,7 @@ fn draw_parasols(pen: Pen, people: [Spectator], tone: F64) {
 }
 
 // The festival's long crocodile banners hang from bamboo poles.
-fn draw_pennants(pen: Pen, shot: Shot) {
+fn draw_banners(pen: Pen, shot: Shot) {
   for (index, x) in shot.row(0.25, 235.0, shift: 60.0) {
     flutter = 4.0 * (shot.seconds * 2.5 + F64(index)).sin()
     stroke(pen, silver(0.08), 1.5, () => {

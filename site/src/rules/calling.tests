@@ -124,7 +124,7 @@ test "any call ends both reminders, but a hold that isn't yet a call doesn't" {
   expect reminded(9, [naga(600)], 800) == []
 }
 
-// The ticket's rules, worked out from the list of holds, with no clock.
+// README.md's rules for calling, worked out from the list of holds, with no clock.
 fn expected_verdict(reel: Reel, holds: [Hold]) -> Verdict {
   river = River(reel)
   var calls = List<(Int, Int)>()
@@ -146,7 +146,7 @@ type Start = Int where 400 <= it <= 2200
 type Tenths = Int where 0 <= it <= 7
 type Length = Int where 30 <= it <= 60
 
-test "any holds get the ticket's verdict, and leave the race as taps would" (
+test "any holds get the verdict that the rules give, and leave the race as taps would" (
   reel: Reel,
   start: Start,
   presses: List<(Crew, Tenths, Length)>,

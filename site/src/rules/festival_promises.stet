@@ -4,7 +4,8 @@ import ./festival { Festival, Score }
 import ./race { Outcome }
 import ./river { Reel }
 
-// A night's lanterns, in the ticket's words.
+// A night's lanterns, as README.md gives them. This is kept apart from `Score.lanterns`, which it
+// checks.
 spec fn earned(night: Score, crew: Crew) -> Int {
   for_race = match night.outcome {
     some(:won(winner)) => if winner == crew { 2 } else { 0 }

@@ -53,8 +53,8 @@ test "things drift less in each of the five seconds before the turn, and then dr
   expect drifted == [2000, 1754, 1354, 954, 554, 154, -150, -550]
 }
 
-// The checksum is from before there were any calls.
-test "computer crews row just as they did before they could call" {
+// Any change to how they row moves this checksum, even a stray draw on their random numbers.
+test "computer crews row the same 600 races from one version to the next" {
   set_time_limit(3m)
   var checksum = 0
   for skipper in Skipper.all {
