@@ -1,6 +1,12 @@
 /* These lie over the frames that picture/screen.stet and picture/shot.stet lay out. */
 .lane {
+  /* These are `Shot.boat_x` and `Shot.waterline`. The water is the lowest 45% of a frame, and the
+     boat sits 34% of the way up it. */
   --boat-x: min(54vw, 100vw - 440 * var(--unit));
+  --waterline: 15.3%;
+
+  /* Where the sky is clear of the plaque, Pause and Sound. reminder.css hangs its caption there. */
+  --below-plaque: max(20%, 2.6em);
 
   position: absolute;
   inset-inline: 0;
@@ -58,7 +64,7 @@ p {
 
 .feedback {
   right: calc(100% - var(--boat-x) + 22 * var(--unit));
-  bottom: calc(15.3% + 28 * var(--unit));
+  bottom: calc(var(--waterline) + 28 * var(--unit));
   padding: 0 0.45em;
   background: rgb(11 11 12 / 80%);
   font-size: 1.3em;
@@ -69,7 +75,7 @@ p {
 /* This stands over the pennant that picture/pennant.stet draws, far above the rings. */
 .turn-call {
   right: calc(100% - var(--boat-x) - 166 * var(--unit));
-  bottom: calc(15.3% + 150 * var(--unit));
+  bottom: calc(var(--waterline) + 150 * var(--unit));
   padding: 0 0.5em;
   border: 1px solid var(--soot);
   background: var(--silver);
@@ -90,19 +96,6 @@ p {
   font-size: 1.2em;
   text-align: center;
 }
-
-/* This hangs in the sky, below the plaque, and above the pennant and the crowd. */
-.reminder {
-  top: max(20%, 2.6em);
-  left: 50%;
-  translate: -50%;
-  padding: 0.15em 0.5em;
-  border: 1px solid;
-  background: var(--soot);
-  white-space: nowrap;
-}
-
-.in-short { display: none }
 
 /* The numbered circle of a film's leader. */
 .countdown {
@@ -129,38 +122,12 @@ p {
   .lanterns span { font-size: 0 }
 
   /* Pause and Sound reach a little lower than the two rows. */
-  .reminder { top: max(25%, 12 * var(--unit) + 45px) }
+  .lane { --below-plaque: max(25%, 12 * var(--unit) + 45px) }
 }
 
 @media (max-width: 319px) {
   .standing { flex-direction: row }
-  .reminder { top: max(25%, 70px) }
-}
-
-/* The sky is too low here, so the reminder stops short of a climbing pennant. */
-@media (max-height: 399px) {
-  .reminder {
-    right: calc(100% - var(--boat-x) - 100 * var(--unit));
-    left: auto;
-    translate: none;
-  }
-}
-
-/* It has to be slim, to fit between the two rows and a stroke's word. */
-@media (max-width: 559px) and (max-height: 399px) {
-  .reminder { padding: 0 0.3em 2px; border: 0 }
-}
-
-/* The full wording would reach a thumb's label, or run off the screen. */
-@media (max-width: 559px) and (max-height: 399px), (max-width: 319px) and (max-height: 453px) {
-  .in-full { display: none }
-  .in-short { display: inline }
-}
-
-/* Any larger or looser, and even the short one would reach that label. */
-@media (max-width: 359px) and (max-height: 399px), (max-width: 319px) {
-  .reminder { padding-inline: 0.15em; font-size: 12px }
-  .reminder kbd { padding-inline: 0.15em }
+  .lane { --below-plaque: max(25%, 70px) }
 }
 
 /* There's no room over the pennant here, but going out there's no ring under a boat. */

@@ -1,5 +1,6 @@
 // The words that are laid over each lane, so that everything can be followed without sound.
 import ./game
+import ./reminder { Reminder }
 import ./rules/crew { Crew }
 import ./rules/homeward { Strike }
 import ./rules/outward { Stroke }
@@ -70,14 +71,7 @@ view Lane(lane: Crew) {
     if game.screening.pennant(crew) == :flying {
       <p class="turn-call" role="status">"Calls the turn!"</p>
     }
-    if game.screening.reminds(crew) {
-      <p class="reminder">
-        <span class="in-full">
-          "When the water slows, hold " <kbd>{crew.key}</kbd> " to call the turn"
-        </span>
-        <span class="in-short">"Hold " <kbd>{crew.key}</kbd> " when water slows"</span>
-      </p>
-    }
+    if game.screening.reminds(crew) { <Reminder crew={crew}/> }
     if race.ticks_to_start() is not none and not game.screening.is_piloted(crew) {
       <p class="advice">
         if race.home is none {

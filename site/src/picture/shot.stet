@@ -64,6 +64,7 @@ fn velocity(race: Race, crew: Crew) -> Int {
   max(race.out.of(crew).speed, race.river.current(race.now))
 }
 
+// captions.css places its words by these two, and has its own copy of each.
 pub fn Shot.boat_x(self) -> F64 { min(@width * 0.54, @width - room_for_boat) }
 
 pub fn Shot.waterline(self) -> F64 { @water_height * 0.66 }
