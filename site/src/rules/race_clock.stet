@@ -4,13 +4,16 @@
 // A race runs for this long after a picture, and then waits for the next.
 const longest_stall = 300.0
 
+// A time for which the race stood still.
+data Wait { began: F64 = 0.0, ended: F64 = 0.0 }
+
 pub type RaceClock {
   // When the race stops to wait, unless there's another picture by then.
   waits_from: F64 = 0.0,
   // The time that the race has been run up to.
   run_to: F64 = 0.0,
-  // When the latest wait began and ended, since a busy browser may only hear a press afterward.
-  last_wait: (F64, F64) = (0.0, 0.0),
+  // This is kept since a busy browser may only hear a press after the wait that it was made in.
+  last_wait: Wait = Wait {},
 }
   claim not @run_to > @waits_from
 
@@ -22,7 +25,7 @@ pub fn RaceClock.show_picture(edit self, time: F64) -> F64 {
 
   ms = @catch_up(time)
   if time > @waits_from {
-    @last_wait = (@waits_from, time)
+    @last_wait = Wait { began: @waits_from, ended: time }
     @run_to = time
   }
 
@@ -40,10 +43,12 @@ pub fn RaceClock.press(edit self, time: F64) -> F64? {
     identical(self, old self)
   }
 
-  if time > @waits_from or @last_wait.0 < time < @last_wait.1 { return none }
+  if time > @waits_from or @last_wait.began < time < @last_wait.ended { return none }
   @catch_up(time)
 }
 
+// Runs the race up to this time, but never backward, and never into a wait. It refuses nothing, so
+// it's all that a release needs.
 pub fn RaceClock.catch_up(edit self, time: F64) -> F64 {
   claim identical(@waits_from, old @waits_from)
   claim identical(result, @run_to - old @run_to)
