@@ -26,8 +26,8 @@ main {
 }
 
 /* No touch zooms a race in, but zoom.stet lets a pinch zoom one out. */
-.running { touch-action: none }
-.running.zoomed { touch-action: pinch-zoom }
+.zoom-locked { touch-action: none }
+.zoom-locked.zoomed { touch-action: pinch-zoom }
 
 /* This moves nothing. Chromium only applies a new limit on zoom at a layout, which it causes. */
 head:has(meta[content*="maximum-scale"]) + body { position: relative }

@@ -13,7 +13,7 @@ view Page() {
   // has the focus is still heard, but loses the time of its press.
   <main
     class="dark"
-    class.running={game.is_running}
+    class.zoom-locked={game.is_zoom_locked}
     class.zoomed={zoom.is_zoomed}
     tabindex="-1"
     on.keydown={controls.hear_key(event)}
@@ -22,7 +22,7 @@ view Page() {
     <ZoomLimit/>
     <Picture/>
     if game.mode != :titles and not game.screening.is_over() { <Captions/> }
-    if game.is_under_way { <Pads/> }
+    if game.has_race_controls { <Pads/> }
     <Cards/>
     <Toolbar/>
     <Wear/>

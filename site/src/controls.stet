@@ -61,7 +61,7 @@ pub view Pads() {
 
 pub view Toolbar() {
   <div class="tools">
-    if game.is_under_way {
+    if game.has_race_controls {
       <Tool aria-label="Pause" title="Pause (Esc)" on.use={game.pause()}>
         <Icon name={icons.pause}/>
       </Tool>

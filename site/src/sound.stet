@@ -66,7 +66,7 @@ task drum_for_hamsa {
 }
 
 fn play(instrument: Instrument) {
-  if not @is_on or game.mode != :racing { return }
+  if not @is_on or game.mode != :playing { return }
   if @audio is none and window.supports("AudioContext") { @audio = AudioContext() }
   context = @audio else return
   start = context.current_time

@@ -10,7 +10,7 @@ var landing_spread = 0.0
 
 // A phone zooms out when it's given this limit.
 pub view ZoomLimit() {
-  if game.is_running {
+  if game.is_zoom_locked {
     <meta name="viewport" content="width=device-width, initial-scale=1, maximum-scale=1"/>
   }
 }
@@ -26,7 +26,7 @@ task follow_zoom {
 
 // A computer ignores the limit, so there the players get their pinch back until they've zoomed out.
 task only_pinch_inward {
-  run while game.is_running and @is_zoomed
+  run while game.is_zoom_locked and @is_zoomed
 
   document.on_touchstart(event => @landing_spread = spread(event.touches))
   document.on_touchmove(
