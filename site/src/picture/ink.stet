@@ -32,8 +32,15 @@ pub fn is_lost(pen: Pen) -> Bool {
   pen.is_context_lost() catch _ { false }
 }
 
-// Whether what this pen painted is gone. Losing a canvas wipes it and resets its pen, and every pen
-// here is given round ends before it paints.
+// Every pen is primed before it paints. Its round ends aren't only a style: they're how `is_wiped`
+// knows that it hasn't been reset, so no other code should set a `line_cap`.
+pub fn prime(pen: Pen) {
+  pen.line_cap = :round
+  pen.line_join = :round
+}
+
+// Whether what this pen painted is gone. Losing a canvas wipes it and resets its pen, which undoes
+// `prime`.
 pub fn is_wiped(pen: Pen) -> Bool { pen.line_cap != :round }
 
 // Draws with the origin at this point, and then puts the pen back as it was.

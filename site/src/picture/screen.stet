@@ -2,7 +2,7 @@
 // between the two.
 import browser
 import /site/src/rules/crew { Crew }
-import ./ink { Pen }
+import ./ink { Pen, prime }
 
 pub const band_height = 48.0
 
@@ -49,8 +49,9 @@ pub fn Screen.prepare(self, pen: Pen) {
   if pen.canvas.width != across { pen.canvas.width = across }
   if pen.canvas.height != down { pen.canvas.height = down }
   pen.set_transform(@detail, 0, 0, @detail, 0, 0)
-  pen.line_cap = :round
-  pen.line_join = :round
+
+  // Without this, `is_wiped` would have the film's wear painted again at every frame.
+  prime(pen)
 
   // Canvases are copied at their own size, where smoothing would be slow and would only blur them.
   pen.image_smoothing_enabled = false

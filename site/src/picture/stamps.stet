@@ -1,7 +1,7 @@
 // Scenery has thousands of shapes, which are slow to paint. So each piece is painted once on a
 // canvas of its own, and that's copied until the browser wipes it.
 import browser
-import ./ink { Pen, is_wiped }
+import ./ink { Pen, is_wiped, prime }
 
 // How far a piece reaches from its origin: to either side, upward and downward.
 pub data Extent { side: F64, up: F64, down: F64 }
@@ -32,8 +32,9 @@ fn cut(extent: Extent, paint: fn(Pen)) -> Pen? {
   pen = try canvas.get_context("2d")
   pen.scale(@detail, @detail)
   pen.translate(extent.side, extent.up)
-  pen.line_cap = :round
-  pen.line_join = :round
+
+  // Without this, `is_wiped` would have the stamp cut again each time that it's used.
+  prime(pen)
   paint(pen)
   pen
 }
