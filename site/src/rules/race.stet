@@ -165,13 +165,16 @@ pub fn Race.tick(edit self) {
     else => {}
   }
 
+  // This is read first, since a method can only be called while the claims on Race hold. At the
+  // splice they don't, until the boats have traded places.
+  splices_at = @splices_at()
   @now += 1
   if @now == @river.turns_at {
     @out.naga.run_on()
     @out.hamsa.run_on()
   }
 
-  if @now == @river.turns_at + card_length + glimpse_length {
+  if @now == splices_at {
     @home = Both { naga: Homeward.inherit(@out.hamsa), hamsa: Homeward.inherit(@out.naga) }
   }
 }
