@@ -1,4 +1,7 @@
 // Calling the turn, by keeping a key down. This only reads a race, so no hold can change one.
+//
+// A bare figure in a claim is README.md's. It's written out in place of the code's constant, so
+// that retuning the constant fails a proof, and can't quietly change what's promised.
 import ./crew { Both, Crew }
 import ./race { Race }
 import ./river { full_current, water_warning }
@@ -64,7 +67,8 @@ pub fn Calling.let_go(edit self, crew: Crew) {
 pub fn Calling.tick(edit self, race: Race) {
   claim if old @call is not none { @call == old @call }
 
-  // A call is made by just those crews whose holds are half a second old, before the title card.
+  // A call is made by just those crews whose holds are 50 ticks old, which is half a second, before
+  // the title card.
   claim if old @call is none {
     every crew: Crew {
       is_due = 0 <= race.now < race.river.turns_at and (old @held_since).of(crew) == race.now - 50

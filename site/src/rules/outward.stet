@@ -1,4 +1,7 @@
 // A boat on its way out from Phnom Penh, leaving a ring at every stroke.
+//
+// A bare figure in a claim is README.md's. It's written out in place of the code's constant, so
+// that retuning the constant fails a proof, and can't quietly change what's promised.
 import ./river { Current }
 import ./units { meter, recovery, top_speed }
 
@@ -64,12 +67,14 @@ pub fn Outward.new() -> Outward { Outward {} }
 
 pub fn Outward.press(edit self) {
   spec is_ready = old @since_press >= recovery
+
+  // A gap that differs from the last by 17 ticks, which is 0.17 s, breaks its ring.
   spec is_broken = old (@beat is some(beat) and (@since_stroke - beat).abs() >= 17)
   spec ring = Ring { position: old @position, is_broken }
   claim @rings == if is_ready { old @rings + [ring] } else { old @rings }
   claim @position == old @position
 
-  // Nobody gets a broken ring for less than a stutter's full 12%.
+  // Nobody gets a broken ring for less than a stutter's full 12%, off a top speed of 100.
   claim if is_ready and is_broken { @speed <= 88 }
 
   if @since_press < recovery {

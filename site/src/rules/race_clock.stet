@@ -1,7 +1,8 @@
 // How far a race runs at each picture, press and release. Times are milliseconds on the browser's
 // clock, and each method returns how many of them the race should now run for.
 
-// A race runs for this long after a picture, and then waits for the next.
+// A race runs for this long after a picture, and then waits for the next. `show_picture`'s claim
+// has the figure too, so that retuning this can't quietly change what's promised.
 const longest_stall = 300.0
 
 // A time for which the race stood still.

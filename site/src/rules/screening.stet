@@ -1,4 +1,7 @@
 // A race as it's shown: this turns the browser's milliseconds into ticks, and lets the pilots row.
+//
+// A bare figure in a claim is README.md's. It's written out in place of the code's constant, so
+// that retuning the constant fails a proof, and can't quietly change what's promised.
 import ./calling { Calling, Pennant, Verdict, hold_length }
 import ./crew { Crew }
 import ./pilot { Pilot }
@@ -26,7 +29,8 @@ pub type Screening {
   claim if @race.scene() != :finished {
     @since_finish == 0 and @drift == carried(@race.river, @race.now)
   }
-  // No hold is ever left waiting for its call, and no call is made outside its time.
+  // No hold is ever left waiting for its call, and no call is made outside its time. A hold begins
+  // at 5 s or later and calls after 0.5 s, which are 500 and 50 ticks, so none calls before 550.
   claim every crew: Crew {
     if @calling.held_since.of(crew) is some(since) { 500 <= since <= @race.now < since + 50 }
   }
@@ -64,6 +68,7 @@ pub fn Screening.tick(edit self) {
     @calling.held_since == old @calling.held_since
   }
 
+  // A crew calls just when its hold is 50 ticks old, which is half a second.
   claim if @pilots.is_empty() and old @calling.call is none {
     every crew: Crew {
       is_due = @race.scene() == :outward and (old @calling).held_since.of(crew) == @race.now - 50
@@ -151,6 +156,7 @@ pub fn Screening.pennant(self, crew: Crew) -> Pennant { @calling.pennant(crew, @
 
 // Whether a crew's lane says how to call the turn.
 pub fn Screening.reminds(self, crew: Crew) -> Bool {
+  // It's due from 800 ticks, which is 8 s after the drum.
   claim result
     == (not @is_piloted(crew) and @calling.call is none and 800 <= @race.now < @race.river.turns_at)
 
