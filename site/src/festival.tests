@@ -1,6 +1,8 @@
 // These play whole festivals on the page, from reel 9.
 import test_tabs { BrowserTab, css, wait }
-import ./playing { begin_festival, begin_race, is_on_card, play_night, row_both, wait_for_result }
+import ./playing {
+  begin_festival, begin_race, hold, is_on_card, play_night, row, row_both, wait_for_result,
+}
 
 with test_tabs
 
@@ -158,4 +160,30 @@ test "reel 1 follows reel 9999" {
   tab.click("Next night")
   wait_for_result(tab)
   expect headlines(tab)[0] == "Night 2 · End of reel 1"
+}
+
+// The Hamsa makes two strokes. The Naga keeps its beat until it's this far out, calls, and then
+// leaves its key alone.
+fn follow_the_example(tab: BrowserTab, calls_at_meters: Int) {
+  wait(3s)
+
+  // It starts 2 m out, and each stroke takes it 6 m.
+  for stroke in 0..(calls_at_meters - 2).ceil_div(6) {
+    if stroke is 0 | 2 { tab.press("l") }
+    row(tab, "a", [600])
+  }
+
+  hold(tab, "a", 550)
+  wait_for_result(tab)
+}
+
+test "the first festival in README.md goes as it says" {
+  set_time_limit(5m)
+  tab = begin_festival()
+  follow_the_example(tab, 110)
+  expect tab.is_visible("The Black Naga wins")
+  expect tab.texts(css(".record h3 span")) == ["3 lanterns", "0 lanterns"]
+  tab.click("Next night")
+  follow_the_example(tab, 180)
+  expect headlines(tab)[1..3] == ["The Black Naga wins the festival", "by 6 lanterns to 0"]
 }
